@@ -1,0 +1,164 @@
+// When two company names clash. Each name is reduced to a key, and names with the same key clash.
+import json { Json }
+import unicode
+
+// The rules as the desk supplies them. README.md describes each field.
+pub data Rules {
+  same_spellings: List<List<Text>> = [],
+  same_words: List<List<Text>> = [],
+  ignored_words: List<Text> = [],
+  compare: Comparison = :words_in_order,
+}
+
+pub type Comparison = words_in_order | words_in_any_order | letters
+
+pub Rules is Json
+
+// A rule that can't be followed as it's written. Each case holds the entry that's at fault.
+pub type BadRule = in_two_groups(Text) | not_one_word(Text) | empty(Text)
+
+pub fn BadRule.message(self) -> Text {
+  match self {
+    :in_two_groups(entry) => "{json.quote(entry)} is in two groups, which should be joined"
+    :not_one_word(entry) => "{json.quote(entry)} in same_words isn't one word"
+    :empty(entry) => "{json.quote(entry)} has nothing to match"
+  }
+}
+
+// The rules, ready to use. They apply in the order of these fields, and each rule's own entries
+// have been through the steps before it, so that an entry covers all of its spellings.
+pub type Matcher {
+  spellings: Replacements<Char> = Replacements {},
+  words: Map<Text, Text> = Map(),
+  ignored: Replacements<Text> = Replacements {},
+  comparison: Comparison,
+}
+
+pub fn Matcher.new(rules: Rules) -> Matcher {
+  var matcher = Matcher { comparison: rules.compare }
+  for group in rules.same_spellings { matcher.add_spellings(group) }
+  for group in rules.same_words { matcher.add_words(group) }
+  for entry in rules.ignored_words {
+    phrase = matcher.standard_words(entry)
+    if phrase.is_empty() { fail BadRule.empty(entry) }
+    matcher.ignored.add(phrase, [])
+  }
+
+  matcher
+}
+
+// Returns none if the rules leave nothing of the name, as they might of "The Company LLC".
+pub fn Matcher.key(self, name: Str) -> Text? {
+  words = @ignored.apply(@standard_words(name))
+  if words.is_empty() { return none }
+  match @comparison {
+    :words_in_order => words.join(" ")
+    :words_in_any_order => words.sorted().join(" ")
+    :letters => words.join("")
+  }
+}
+
+fn Matcher.add_spellings(edit self, group: [Text]) {
+  standard = fold(group.first() else return)
+  for at, entry in group {
+    spelling = fold(entry)
+    if spelling.is_empty() {
+      if at == 0 { continue }  // The rest of this group is left out of names.
+      fail BadRule.empty(entry)
+    }
+
+    if @spellings.by_run.get(spelling) is some(other) and other != standard {
+      fail BadRule.in_two_groups(entry)
+    }
+
+    @spellings.add(spelling, standard)
+  }
+}
+
+fn Matcher.add_words(edit self, group: [Text]) {
+  standard = @only_word(group.first() else return)
+  for entry in group {
+    word = @only_word(entry)
+    if @words.get(word) is some(other) and other != standard { fail BadRule.in_two_groups(entry) }
+    @words[word] = standard
+  }
+}
+
+fn Matcher.only_word(self, entry: Str) -> Text {
+  words = @spelled_words(entry)
+  if words.size != 1 { fail BadRule.not_one_word(entry) }
+  words[0]
+}
+
+fn Matcher.standard_words(self, text: Str) -> List<Text> {
+  @spelled_words(text).map(word => @words.get(word) else word)
+}
+
+fn Matcher.spelled_words(self, text: Str) -> List<Text> {
+  var words = List<Text>(), word = ""
+  for char in @spellings.apply(fold(text)) + [' '] {
+    if is_in_word(char) {
+      word.push_char(char)
+    } else if not word.is_empty() {
+      words.push(replace(edit word, ""))
+    }
+  }
+
+  words
+}
+
+// Removes the differences that never count: case, accents, invisible characters, presentation
+// forms, and the script that a digit is written in.
+fn fold(text: Str) -> List<Char> {
+  var folded = List<Char>()
+  for char in unicode.nfkd(unicode.fold_full(unicode.nfkd(text))).chars {
+    if is_accent(char) or unicode.is_default_ignorable(char) { continue }
+    folded.push(if unicode.digit_value(char) is some(digit) { Char(u8('0' + digit)) } else { char })
+  }
+
+  folded
+}
+
+// Covers Latin accents, and Arabic's vowel signs and the tatweel that stretches a word. The marks
+// of other scripts are kept, since in Hindi, say, they're most of the vowels.
+fn is_accent(char: Char) -> Bool {
+  char is '\u{300}'..='\u{36f}' | '\u{610}'..='\u{61a}' | '\u{640}' | '\u{64b}'..='\u{65f}'
+    | '\u{670}'
+}
+
+fn is_in_word(char: Char) -> Bool {
+  unicode.is_letter(char)
+    or unicode.is_digit(char)
+    or unicode.category(char) is :nonspacing_mark | :spacing_mark
+}
+
+// Replaces runs of letters or of words, from left to right, taking the longest run that matches.
+type Replacements<T: Key + Copy + Owned> {
+  by_run: Map<List<T>, List<T>> = Map(),
+  longest: Size = 0,
+}
+
+fn Replacements.add(edit self, run: [T], replacement: [T]) {
+  @by_run[copy run] = copy replacement
+  @longest = max(@longest, run.size)
+}
+
+fn Replacements.apply(self, items: [T]) -> List<T> {
+  var replaced = List<T>(), at = 0
+  while at < items.size {
+    (size, replacement) = @longest_match(items[at..]) else (1, items[at..at + 1])
+    replaced.extend(replacement)
+    at += size
+  }
+
+  replaced
+}
+
+// Returns the size of the longest run that `items` begins with, and its replacement.
+fn Replacements.longest_match(self, items: [T]) -> (Size, [T])? {
+  for size in reverse 1..=min(@longest, items.size) {
+    if @by_run.get(items[..size]) is some(replacement) { return (size, replacement[..]) }
+  }
+
+  none
+}
