@@ -18,6 +18,27 @@ pub type Desk {
   // For each key that has been awarded, the position of the application that has it.
   holders: Map<Text, Size> = Map(),
 }
+  // No two awarded names clash.
+  claim every position, application in @applications {
+    if award(application) is some(won) { not is_taken_before(@applications, position, won.key) }
+  }
+  // Nobody has a name that an earlier applicant could still receive.
+  claim every position, application in @applications {
+    if award(application) is some(won) { not is_wanted_before(@applications, position, won.key) }
+  }
+  // Everyone who is decided has their highest approved choice that wasn't lost, if there is one.
+  claim every position, application in @applications {
+    is_deserved(@applications, position, application.choices, application.outcome)
+  }
+  // Nobody loses their place in line, and a decision is final.
+  claim every method { carries_on(old @applications, @applications) }
+  // `holders` lists exactly the awards.
+  claim every position, application in @applications {
+    if award(application) is some(won) { @holders.get(won.key) == position }
+  }
+  claim every key, position in @holders {
+    position < @applications.size and has_won(@applications[position], key)
+  }
 
 pub fn Desk.new() -> Desk { Desk {} }
 
@@ -53,11 +74,32 @@ pub fn Desk.withdraw(edit self, position: Size) {
 // Decides every application that needn't wait, and returns their positions. One pass is enough,
 // because an award never takes anything from an earlier applicant.
 pub fn Desk.settle(edit self) -> List<Size> {
+  // Nobody is left waiting without a reason.
+  claim every at, application in @applications {
+    if application.outcome is :open { has_to_wait(@applications, at, application.choices) }
+  }
+
+  claim only_decides(old @applications, @applications)
+  claim reports(result, old @applications, @applications)
+
   var decided = List<Size>()
   var wanted = Set<Text>()  // The keys that the applications passed so far are still in line for.
   for position in 0..@applications.size {
+    invariant only_decides(old @applications, @applications)
+    invariant carries_on(old @applications, @applications)
+    invariant reports(decided, old @applications, @applications)
+    invariant every key: Text {
+      wanted.has(key) == is_wanted_before(@applications, position, key)
+    }
+
+    invariant every at, application in @applications {
+      if at < position and application.outcome is :open {
+        has_to_wait(@applications, at, application.choices)
+      }
+    }
+
     if @applications[position].outcome is not :open { continue }
-    outcome = @decide(@applications[position].choices, wanted)
+    outcome = @decide(position, wanted)
     if outcome is :open {
       add_wanted(edit wanted, @applications[position].choices)
     } else {
@@ -69,22 +111,131 @@ pub fn Desk.settle(edit self) -> List<Size> {
   decided
 }
 
-fn Desk.decide(self, choices: [Choice], wanted: Set<Text>) -> Outcome {
+fn Desk.decide(self, position: Size, wanted: Set<Text>) -> Outcome {
+  proved require position < @applications.size and @applications[position].outcome is :open
+  proved require every key: Text {
+    wanted.has(key) == is_wanted_before(@applications, position, key)
+  }
+
+  claim if result is :open {
+    has_to_wait(@applications, position, @applications[position].choices)
+  } else {
+    @may_close(position, result)
+  }
+
+  choices = @applications[position].choices
+  prove every choice in choices {
+    @is_live(choice) == not is_lost(@applications, position, choice)
+  }
+
   rank = choices.find_where(choice => @is_live(choice)) else return :unsuccessful
   best = choices[rank]
   if best.status is :approved and not wanted.has(best.key) { :awarded(rank) } else { :open }
 }
 
 fn add_wanted(edit wanted: Set<Text>, choices: [Choice]) {
+  claim every key: Text {
+    wanted.has(key) == ((old wanted).has(key) or lists(choices, key))
+  }
+
   for choice in choices {
     if not choice.is_ruled_out() { wanted.add(choice.key) }
   }
 }
 
 fn Desk.close(edit self, position: Size, outcome: Outcome) {
+  proved require position < @applications.size and @applications[position].outcome is :open
+  proved require @may_close(position, outcome)
+
   if outcome is :awarded(rank) {
     @holders[@applications[position].choices[rank].key] = position
   }
 
   @applications[position].outcome = outcome
+}
+
+// The terms that the claims use. They call none of the code above.
+
+spec fn award(application: Application) -> Choice? {
+  if application.outcome is :awarded(rank) { application.choices.get(rank) } else { none }
+}
+
+spec fn has_won(application: Application, key: Text) -> Bool {
+  award(application) is some(won) and won.key == key
+}
+
+spec fn is_in_play(choice: Choice) -> Bool { choice.status is :unreviewed | :delayed | :approved }
+
+spec fn lists(choices: [Choice], key: Text) -> Bool {
+  any choice in choices { is_in_play(choice) and choice.key == key }
+}
+
+spec fn is_taken_before(line: [Application], position: Int, key: Text) -> Bool {
+  any earlier, other in line { earlier < position and has_won(other, key) }
+}
+
+spec fn is_wanted_before(line: [Application], position: Int, key: Text) -> Bool {
+  any earlier, other in line {
+    earlier < position and other.outcome is :open and lists(other.choices, key)
+  }
+}
+
+// The only fair reasons to pass over a choice.
+spec fn is_lost(line: [Application], position: Int, choice: Choice) -> Bool {
+  not is_in_play(choice) or is_taken_before(line, position, choice.key)
+}
+
+spec fn is_best(line: [Application], position: Int, choices: [Choice], rank: Int) -> Bool {
+  0 <= rank < choices.size
+    and not is_lost(line, position, choices[rank])
+    and every higher in 0..rank { is_lost(line, position, choices[higher]) }
+}
+
+spec fn is_deserved(
+  line: [Application],
+  position: Int,
+  choices: [Choice],
+  outcome: Outcome,
+) -> Bool {
+  match outcome {
+    :awarded(rank) => is_best(line, position, choices, rank) and choices[rank].status is :approved
+    :unsuccessful => every choice in choices { is_lost(line, position, choice) }
+    :open | :withdrawn => true
+  }
+}
+
+// The best choice has no verdict yet, or an earlier applicant could still take it.
+spec fn has_to_wait(line: [Application], position: Int, choices: [Choice]) -> Bool {
+  any rank, choice in choices {
+    is_best(line, position, choices, rank)
+      and (choice.status is not :approved or is_wanted_before(line, position, choice.key))
+  }
+}
+
+spec fn Desk.may_close(self, position: Int, outcome: Outcome) -> Bool {
+  application = @applications.get(position) else return false
+  is_deserved(@applications, position, application.choices, outcome) and match outcome {
+    :awarded(rank) => not is_wanted_before(@applications, position, application.choices[rank].key)
+    :unsuccessful => true
+    :open | :withdrawn => false
+  }
+}
+
+spec fn carries_on(before: [Application], after: [Application]) -> Bool {
+  after.size >= before.size and every at, was in before {
+    after[at].id == was.id and (was.outcome is :open or after[at] == was)
+  }
+}
+
+// No verdict is invented, and nobody is added or withdrawn.
+spec fn only_decides(before: [Application], after: [Application]) -> Bool {
+  after.size == before.size and every at, was in before {
+    after[at].choices == was.choices
+      and (after[at].outcome is :withdrawn) == (was.outcome is :withdrawn)
+  }
+}
+
+spec fn reports(decided: [Size], before: [Application], after: [Application]) -> Bool {
+  after.size == before.size
+    and every at, was in before { decided.has(at) == (after[at].outcome != was.outcome) }
 }
