@@ -1,0 +1,165 @@
+// Runs the outside reviewer, several copies at once. It's given a name and an application's id on
+// two lines, and prints "approved", "refused" or "refused: REASON".
+import backoff
+import children
+import exec
+import system
+import tasks
+import ./clerk { Verdict }
+import ./desk { Desk }
+import ./outlook { ChoiceId }
+
+pub data Options { program: Setting, at_once: Size, time_limit: Duration }
+
+pub data CannotRun { reason: LogLine }
+
+// A review is stuck once it has failed this many times. It's still retried, but behind the others,
+// so that a few names that hang the reviewer can't keep every slot.
+const patience = 5
+
+const first_retry_delay = 1s
+const longest_retry_delay = 5m
+const grace = 2s  // Between SIGTERM and SIGKILL.
+const max_answer_bytes = 64 << 10
+
+data Attempt { answer: List<u8> = [], is_stopped: Bool = false }
+data Setback { failures: Int, retry_at: MonotonicTime }
+
+pub type Reviews {
+  options: Options,
+  commands: children.Children<ChoiceId>,
+  wanted: Set<ChoiceId> = Set(),  // Most promising first.
+  running: Map<ChoiceId, Attempt> = Map(),
+  setbacks: Map<ChoiceId, Setback> = Map(),
+}
+
+pub fn Reviews.new(take options: Options) -> Reviews {
+  Reviews { options, commands: children.Children<ChoiceId>.new(0) }
+}
+
+// Replaces the list of reviews to do, and stops any that can no longer matter.
+pub fn Reviews.want(edit self, reviews: [ChoiceId]) {
+  wanted = Set.of(reviews.sorted_by(id => @failures(id) / patience))
+  for id in @running.keys() {
+    if not wanted.has(id) { @stop(id) }
+  }
+
+  @setbacks.retain((id, _) => wanted.has(id))
+  @wanted = wanted
+}
+
+pub fn Reviews.are_done_or_stuck(self) -> Bool { @wanted.all(id => @failures(id) >= patience) }
+
+pub fn Reviews.fill_slots(edit self, state: Desk) {
+  while @has_free_slot() and @next_due() is some(id) { @start(id, state) }
+}
+
+// Waits until a reviewer does something, or a retry can start. Canceling it loses nothing.
+pub fn Reviews.wait(edit self) {
+  tasks.limit_waits(@time_to_next_retry(), () => @commands.wait())
+}
+
+// Returns what came of the reviews that have ended. Call `want` again if there are any.
+pub fn Reviews.collect(edit self) -> List<(ChoiceId, Verdict)> {
+  var verdicts = List<(ChoiceId, Verdict)>()
+  while @commands.next() is some(event) {
+    match event {
+      :output(id, bytes) => @add_output(id, bytes)
+      :exited(id, result) => {
+        attempt = @running.swap_remove(id) else panic("each child is a running review")
+        if @wanted.has(id) { verdicts.push((id, @conclude(id, attempt, result.status))) }
+      }
+      :error(_, _) | :writable(_) => {}
+    }
+  }
+
+  verdicts
+}
+
+pub fn Reviews.stop_all(edit self) { @commands.stop_all() }
+
+fn Reviews.failures(self, id: ChoiceId) -> Int { @setbacks.get(id)?.failures else 0 }
+
+fn Reviews.has_free_slot(self) -> Bool { @running.size < @options.at_once }
+
+fn Reviews.next_due(self) -> ChoiceId? {
+  now = Clock.monotonic()
+  for id in @wanted {
+    is_resting = @setbacks.get(id) is some(setback) and now < setback.retry_at
+    if not is_resting and not @running.has(id) { return id }
+  }
+
+  none
+}
+
+fn Reviews.time_to_next_retry(self) -> Duration {
+  if not @has_free_slot() { return forever }
+  times =
+    @setbacks.filter_map((id, setback) => if @running.has(id) { none } else { setback.retry_at })
+  max((times.min() else return forever) - Clock.monotonic(), 0s)
+}
+
+fn Reviews.start(edit self, id: ChoiceId, state: Desk) {
+  settings = exec.Start {
+    input: :pipe,
+    output: :pipe,
+    error: :inherit,
+    group: :tree(0s),                // Stopping a script also stops whatever it started.
+    input_permit: exec.any_input(),  // The reviewer reads a name as data.
+  }
+
+  started = exec.start("{@options.program}", settings)
+  match started {
+    :not_runnable | :failed(:denied) => fail CannotRun { reason: "it can't be run" }
+    :failed(:missing) => fail CannotRun { reason: "it's missing" }
+    :started(_) | :failed(_) => {}  // Another failure may pass, so it's treated as no answer.
+  }
+
+  if not @commands.add(id, started, @options.time_limit, exec.StopOptions { grace }) {
+    panic("a review is never started while it's running")
+  }
+
+  // If the reviewer has already gone, its exit says what became of the review.
+  application = state.applications[id.position]
+  _ = @commands.send(id, "{application.choices[id.rank].name}\n{application.id}\n")
+  @commands.close(id)
+  @running[id] = Attempt {}
+}
+
+fn Reviews.stop(edit self, id: ChoiceId) {
+  if not replace(edit @running[id].is_stopped, true) { @commands.stop(id) }
+}
+
+fn Reviews.add_output(edit self, id: ChoiceId, bytes: [u8]) {
+  if @running[id].answer.size + bytes.size > max_answer_bytes { return @stop(id) }
+  @running[id].answer.extend(bytes)
+}
+
+fn Reviews.conclude(edit self, id: ChoiceId, attempt: Attempt, status: exec.ExitStatus) -> Verdict {
+  problem: LogLine = match status {
+    :exited(0) if not attempt.is_stopped => {
+      if read_verdict(attempt.answer) is some(verdict) { return verdict }
+      "printed no verdict"
+    }
+    :exited(0) | :too_large | :canceled => "printed too much"
+    :exited(code) => "exited with {code}"
+    :killed(signal) => "was killed by signal {signal}"
+    :timed_out => "took too long"
+    :needs_terminal => "needed the terminal"
+    :not_runnable | :failed(_) => "didn't start"
+  }
+
+  failures = @failures(id) + 1
+  delay = backoff.delay_after(failures, first_retry_delay, longest_retry_delay)
+  @setbacks[id] = Setback { failures, retry_at: Clock.monotonic() + delay }
+  Log.line("the reviewer {problem}, so it will be asked again")
+  :no_answer
+}
+
+fn read_verdict(answer: [u8]) -> Verdict? {
+  match answer.utf8_lossy().trim().cut(':') {
+    ("approved", none) => :approved
+    ("refused", reason) => :refused((reason else "").trim())
+    else => none
+  }
+}

@@ -1,0 +1,89 @@
+import exec { FakeExec, FakeStreams, Script, Scripts }
+import sim
+import system { FakeLog }
+import ./stories { desk_with }
+
+with Exec, Scripts = FakeExec.new(), Net = FakeStreams.new(), Log = FakeLog.new()
+
+fn answers(text: Str, after: Duration = 10s) -> Script {
+  Script { steps: [:read_to_end, :sleep(after), :stdout(text)] }
+}
+
+fn first_choice(position: Size) -> ChoiceId { ChoiceId { position, rank: 0 } }
+
+fn wanting(count: Size, at_once: Size) -> Reviews {
+  sim.set_max_delay(0ms)
+  var reviews = Reviews(Options { program: "review", at_once, time_limit: 1m })
+  reviews.want(List.filled_by(count, first_choice))
+  reviews
+}
+
+fn Reviews.next_verdicts(edit self) -> List<Verdict> {
+  loop {
+    @fill_slots(desk_with(["a", "b", "c"]))
+    @wait()
+    verdicts = @collect()
+    if not verdicts.is_empty() { return verdicts.map(((_, verdict)) => verdict) }
+  }
+}
+
+expect read_verdict("approved\n") == :approved
+expect read_verdict("refused\r\n") == :refused("")
+expect read_verdict("refused: see: rule 4\n") == :refused("see: rule 4")
+expect read_verdict(each("", "not approved", "approved: if", "approved\nrefused")) is none
+
+test "the reviewer is given the name and the id, and only so many run at once" {
+  Exec.register("review", answers("approved"))
+  var reviews = wanting(3, at_once: 2)
+  expect reviews.next_verdicts().has(:approved)
+  expect Exec.calls.size == 2
+  expect Exec.stdin_of(0) == "a\n0\n" and Exec.stdin_of(1) == "b\n1\n"
+}
+
+test "a reviewer that fails, rambles or hangs gives no verdict, and is asked again" {
+  Exec.register("review", answers("refused"))
+  Exec.register_once(
+    "review",
+    each(
+      Script { ..answers("approved"), code: 1 },
+      answers("perhaps"),
+      answers("approved" + " ".repeat(max_answer_bytes)),
+      Script { ..answers("approved", after: 24h), ignores_signals: true },
+    ),
+  )
+  var reviews = wanting(1, at_once: 1)
+  expect reviews.next_verdicts() == [:no_answer]
+  expect reviews.next_verdicts() == [:refused("")]
+}
+
+test "retries slow down, and a stuck review goes behind the others" {
+  Exec.register("review", Script { ..answers("", after: 0s), code: 1 })
+  var reviews = wanting(1, at_once: 1)
+  began = Clock.monotonic()
+  for _ in 0..5 {
+    expect not reviews.are_done_or_stuck()
+    expect reviews.next_verdicts() == [:no_answer]
+  }
+
+  expect 15s <= Clock.monotonic() - began < 16s and reviews.are_done_or_stuck()
+  _ = tasks.sleep(1h)
+  reviews.want([first_choice(0), first_choice(1)])
+  _ = reviews.next_verdicts()
+  expect Exec.stdin_of(5) == "b\n1\n"
+}
+
+test "a review that no longer matters gives up its slot" {
+  Exec.register("review", answers("approved"))
+  Exec.register_once("review", answers("refused", after: 50s))
+  var reviews = wanting(1, at_once: 1)
+  began = Clock.monotonic()
+  reviews.fill_slots(desk_with(["a"]))
+  reviews.want([first_choice(1)])
+  expect reviews.next_verdicts() == [:approved] and Clock.monotonic() - began < 15s
+}
+
+test "a reviewer that can't be run is a failure" {
+  if each(false, true) { Exec.register("review", Script { runnable: false }) }
+  var reviews = wanting(1, at_once: 1)
+  expect reviews.next_verdicts() fails CannotRun { .. }
+}
