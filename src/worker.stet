@@ -1,0 +1,83 @@
+// The event loop. It waits for requests and for reviews at the same time, and has the clerk deal
+// with whatever has come.
+import io
+import json
+import streams
+import system
+import tasks
+import ./clerk { Clerk }
+import ./messages { Notice }
+import ./reviews { Reviews }
+
+pub type Ending = all_decided | reviews_stuck
+
+type Worker {
+  clerk: Clerk,
+  reviews: Reviews,
+  lines: streams.LineReader = streams.LineReader.new(system.no_limit),
+  is_input_open: Bool = true,
+}
+
+// Works until the input has ended, and no review that could decide anything is getting anywhere.
+pub fn run(take clerk: Clerk, take options: reviews.Options) -> Ending {
+  var worker = Worker { clerk, reviews: Reviews(options) }
+  ending = worker.work() catch e {
+    worker.reviews.stop_all()
+    fail e
+  }
+
+  worker.reviews.stop_all()
+  ending
+}
+
+fn Worker.work(edit self) -> Ending {
+  loop {
+    round = @clerk.finish_round()
+    announce(round.notices)
+    @reviews.want(round.reviews)
+    if not @is_input_open and @reviews.are_done_or_stuck() {
+      return if round.reviews.is_empty() { :all_decided } else { :reviews_stuck }
+    }
+
+    while not @take_in_news() {}
+  }
+}
+
+// Waits for something to happen, and returns whether the clerk has heard of anything.
+fn Worker.take_in_news(edit self) -> Bool {
+  @reviews.fill_slots(@clerk.state)
+  is_input_open = @is_input_open
+  (_, input) = tasks.race(() => @reviews.wait(), () => next_input(is_input_open))
+  verdicts = @reviews.collect()
+  for (id, verdict) in verdicts { @clerk.hear(id, verdict) }
+
+  match input {
+    :ok(bytes) => @read_lines(bytes)
+    :closed => {
+      @is_input_open = false
+      @read_lines([])
+    }
+    :timed_out | :canceled => return not verdicts.is_empty()
+    :failed(reason) => fail io.error("standard input", reason)
+    :malformed => fail io.error("standard input", :other)
+  }
+
+  true
+}
+
+fn next_input(is_open: Bool) -> Stdin.read {
+  if is_open { return Stdin.read(64 << 10) }
+  _ = tasks.sleep(forever)
+  :canceled
+}
+
+fn Worker.read_lines(edit self, take bytes: List<u8>) {
+  while @lines.next_from_buffer(edit bytes, not @is_input_open) {
+    @clerk.read_line(@lines.number, @lines.line())
+  }
+}
+
+fn announce(notices: [Notice]) {
+  if notices.is_empty() { return }
+  io.write_stdout(notices.map(notice => json.encode(notice) + "\n").join(""))
+}
