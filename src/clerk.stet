@@ -1,7 +1,7 @@
 // Turns requests and verdicts into changes at the desk, and those into notices. The clerk works in
 // rounds: it takes in whatever has happened, and then settles the desk once.
 import json
-import ./desk { Application, Choice, Desk }
+import ./desk { Application, Choice, Desk, Outcome }
 import ./messages {
   Applicant, Awarded, Form, Notice, PassedOver, Rejected, Request, Unsuccessful, Waiting,
 }
@@ -13,7 +13,12 @@ pub type Verdict = approved | refused(reason: Text) | no_answer
 // A request that changed nothing, because it was wrong.
 pub data Rejection { reason: Text }
 
-pub data Round { notices: List<Notice>, reviews: List<ChoiceId> }
+// What a round did to the desk. Requests and verdicts that changed nothing are left out.
+pub data Changes { events: List<Event> = [], decisions: List<Decision> = [] }
+pub type Event = request(Request) | verdict(ChoiceId, Verdict)
+pub data Decision { position: Size, outcome: Outcome }
+
+pub data Round { changes: Changes, notices: List<Notice>, reviews: List<ChoiceId> }
 
 pub type Clerk {
   matcher: Matcher,
@@ -22,6 +27,7 @@ pub type Clerk {
   told: Map<Size, Wait> = Map(),       // What each waiting applicant last heard.
   due: Set<Size> = Set(),              // Who gets a notice this round, even if nothing has changed.
   rejected: List<Rejected> = [],
+  events: List<Event> = [],
 }
 
 pub fn Clerk.new(take matcher: Matcher) -> Clerk { Clerk { matcher } }
@@ -41,6 +47,8 @@ pub fn Clerk.read_line(edit self, number: Int, line: [u8]) {
 pub fn Clerk.hear(edit self, id: ChoiceId, verdict: Verdict) {
   application = @state.applications[id.position]
   if application.outcome is not :open or not application.choices[id.rank].needs_review() { return }
+  if verdict is :no_answer and application.choices[id.rank].status is :delayed { return }
+  @events.push(:verdict(id, verdict))
   @state.set_status(id.position, id.rank, match verdict {
     :approved => :approved
     :refused(reason) => :refused(reason)
@@ -49,7 +57,8 @@ pub fn Clerk.hear(edit self, id: ChoiceId, verdict: Verdict) {
 }
 
 pub fn Clerk.finish_round(edit self) -> Round {
-  @due.extend(@state.settle())
+  changes = Changes { events: replace(edit @events, []), decisions: @settle() }
+  for decision in changes.decisions { @due.add(decision.position) }
   Outlook { waits, reviews } = Outlook.of(@state)
   for position, wait in waits {
     if @told.get(position) != wait { @due.add(position) }
@@ -58,18 +67,52 @@ pub fn Clerk.finish_round(edit self) -> Round {
   @told = waits
   var notices = replace(edit @rejected, []).map(rejected => Notice.rejected(rejected))
   for position in replace(edit @due, Set()).keys().sorted() { notices.push(@notice(position)) }
-  Round { notices, reviews }
+  Round { changes, notices, reviews }
+}
+
+// Goes through earlier rounds again, and returns whether that leads to the same decisions. The
+// desk is only settled at the end, which decides the same, and keeps a long history quick.
+pub fn Clerk.catch_up(edit self, history: [Changes]) -> Bool {
+  for changes in history {
+    for event in changes.events {
+      match event {
+        :request(request) => @carry_out(request) catch _ { return false }
+        :verdict(id, verdict) => @hear(id, verdict)
+      }
+    }
+  }
+
+  @events.clear()
+  @due.clear()
+  @settle()
+    == history.flat_map(changes => changes.decisions).sorted_by(decision => decision.position)
+}
+
+// Makes the next round tell everyone whom these changes may have closed. It tells those who are
+// still waiting anyway, since a new clerk has told them nothing.
+pub fn Clerk.repeat_notices(edit self, changes: Changes) {
+  for decision in changes.decisions { @due.add(decision.position) }
+  for event in changes.events {
+    if event is :request(:withdraw(applicant)) { @due.add(@positions[applicant.id]) }
+  }
+}
+
+fn Clerk.settle(edit self) -> List<Decision> {
+  @state.settle()
+    .map(position => Decision { position, outcome: @state.applications[position].outcome })
 }
 
 // Any request can be repeated, so that a sender who isn't sure that it arrived can send it again.
+// Each kind returns whether it changed anything.
 fn Clerk.carry_out(edit self, request: Request) {
-  match request {
+  is_change = match request {
     :apply(form) => @apply(form)
     :withdraw(applicant) => @withdraw(@position_of(applicant.id))
     :withdraw_name(one) => @withdraw_name(@position_of(one.id), one.name)
-    :status(_) => {}
+    :status(_) => false
   }
 
+  if is_change { @events.push(:request(request)) }
   @due.add(@position_of(request.id()))
 }
 
@@ -77,9 +120,12 @@ fn Clerk.position_of(self, id: Str) -> Size {
   @positions.get(id) else fail Rejection { reason: "no application has this id" }
 }
 
-fn Clerk.apply(edit self, form: Form) {
+fn Clerk.apply(edit self, form: Form) -> Bool {
   if @positions.get(form.id) is some(position) {
-    if @state.applications[position].choices.map(choice => choice.name) == form.names { return }
+    if @state.applications[position].choices.map(choice => choice.name) == form.names {
+      return false
+    }
+
     fail Rejection { reason: "another application has this id" }
   }
 
@@ -94,6 +140,7 @@ fn Clerk.apply(edit self, form: Form) {
 
   @positions[form.id] = @state.applications.size
   @state.add(form.id, choices)
+  true
 }
 
 fn Clerk.choice(self, name: Str) -> Choice {
@@ -113,19 +160,21 @@ fn check_characters(text: Str) {
   }
 }
 
-fn Clerk.withdraw(edit self, position: Size) {
-  if @state.applications[position].outcome is :withdrawn { return }
+fn Clerk.withdraw(edit self, position: Size) -> Bool {
+  if @state.applications[position].outcome is :withdrawn { return false }
   check_open(@state.applications[position])
   @state.withdraw(position)
+  true
 }
 
-fn Clerk.withdraw_name(edit self, position: Size, name: Str) {
+fn Clerk.withdraw_name(edit self, position: Size, name: Str) -> Bool {
   application = @state.applications[position]
   rank = application.choices.find_where(choice => choice.name == name)
     else fail Rejection { reason: "the application doesn't list {json.quote(name)}" }
-  if application.choices[rank].is_ruled_out() { return }
+  if application.choices[rank].is_ruled_out() { return false }
   check_open(application)
   @state.set_status(position, rank, :withdrawn)
+  true
 }
 
 fn check_open(application: Application) {

@@ -118,3 +118,25 @@ test "a damaged line gets one answer" (position: u16, new_byte: u8?) {
   clerk.read_line(1, line)
   expect clerk.news().size == 1
 }
+
+test "a new clerk catches up, and repeats a round's notices" {
+  var clerk = Clerk(Matcher(rules))
+  for line in [amal, badr] { clerk.read_line(1, line) }
+  first = clerk.finish_round()
+  clerk.hear(ChoiceId { position: 1, rank: 0 }, :approved)
+  clerk.read_line(1, `{"type":"withdraw","id":"amal"}`)
+  second = clerk.finish_round()
+
+  var next = Clerk(Matcher(rules))
+  expect next.catch_up([first.changes, second.changes])
+  next.repeat_notices(second.changes)
+  expect next.finish_round() == Round { ..second, changes: Changes {} }
+}
+
+test "a history that would now end differently is refused" {
+  var clerk = Clerk(Matcher(names.Rules {}))
+  for line in [amal, badr] { clerk.read_line(1, line) }
+  clerk.hear(ChoiceId { position: 1, rank: 0 }, :approved)
+  var stricter = Clerk(Matcher(rules))
+  expect not stricter.catch_up([clerk.finish_round().changes])
+}

@@ -1,4 +1,4 @@
-// name-awards --rules FILE --reviewer PROGRAM [--reviews N] [--timeout DURATION]
+// name-awards --desk FOLDER --rules FILE --reviewer PROGRAM [--reviews N] [--timeout DURATION]
 //
 // Reads requests from standard input, and writes notices to standard output. README.md describes
 // both.
@@ -7,12 +7,14 @@ import io
 import json
 import system
 import ./clerk { Clerk }
+import ./journal { Journal }
 import ./names { Matcher, Rules }
 import ./reviews
 import ./worker
 
 // Reviews company names concurrently, and awards them as if in arrival order.
 data Options {
+  desk: cli.File,          // the folder that keeps the applications and awards
   rules: cli.File,         // the spelling and word rules, in JSON
   reviewer: cli.Setting,   // the program that reviews one name
   reviews: AtOnce = 4,     // how many reviews to run at once
@@ -20,6 +22,7 @@ data Options {
 }
 
 Options is cli.Cli {
+  desk as "--desk FOLDER"
   rules as "--rules FILE"
   reviewer as "--reviewer PROGRAM"
   timeout as "--timeout DURATION"
@@ -36,25 +39,26 @@ fn report(exit_code: u8, message: Str) -> u8 {
   io.report(exit_code, "name-awards: {system.unquoted_line(message)}")
 }
 
-fn main() -> u8 {
-  options = cli.read<Options>("name-awards") catch e { return cli.report(e) }
-  matcher = Matcher(json.decode_strict<Rules>(io.read(options.rules.path()))) catch e {
-    return report(bad_setup, match e {
-      io.Error(problem) => "{problem}"
-      json.Error(problem) => "the rules are wrong: {problem}"
-      names.BadRule(problem) => "the rules are wrong: {problem.message()}"
-    })
-  }
-
-  reviewing = reviews.Options {
+fn run(options: Options) -> worker.Ending {
+  rules = json.decode_strict<Rules>(io.read(options.rules.path()))
+  var clerk = Clerk(Matcher(rules))
+  saved = Journal.open(options.desk.path(), rules, edit clerk)
+  worker.run(clerk, saved, reviews.Options {
     program: options.reviewer.setting(),
     at_once: options.reviews,
     time_limit: options.timeout,
-  }
+  })
+}
 
-  ending = worker.run(Clerk(matcher), reviewing) catch e {
+fn main() -> u8 {
+  options = cli.read<Options>("name-awards") catch e { return cli.report(e) }
+  ending = run(options) catch e {
     return match e {
+      json.Error(problem) => report(bad_setup, "the rules are wrong: {problem}")
+      names.BadRule(problem) => report(bad_setup, "the rules are wrong: {problem.message()}")
+      journal.RulesChanged(_) => report(bad_setup, "this desk was started under other rules")
       reviews.CannotRun(problem) => report(bad_setup, "the reviewer won't start: {problem.reason}")
+      journal.DoesNotReplay(_) => report(failed, "the desk's history doesn't lead to its awards")
       else => report(failed, "{e}")
     }
   }

@@ -5,7 +5,7 @@ import server/scenarios { CommandResult, HostProcess, run_command, start_command
 import ./messages { Form, Notice, Request }
 
 const rules_file = `{"same_spellings": [["u", "oo", "ou"]], "ignored_words": ["llc"]}`
-const command = "--rules rules --reviewer review"
+const command = "--desk desk --rules rules --reviewer review"
 
 // An id such as "amal 30" makes each of that applicant's reviews take 30 s. Royal names are
 // refused, and one with "Crash" in it never gets a verdict.
@@ -119,7 +119,8 @@ test "a wrong line is rejected by its number, and the rest go on" with scenarios
 
 test "wrong options or rules stop it from starting" with scenarios {
   with_tool(() => {
-    expect run_command(command) == CommandResult {}
+    created = "journal: journal wasn't in desk, so a new empty one was created there\n"
+    expect run_command(command) == CommandResult { stderr: created }
     expect run_command("{command} --reviews 0").exit_code == 2
     expect run_command("{command} --timeout 0s").exit_code == 2
     write_file("rules", each(`{"ignore_words": []}`, `{"ignored_words": [""]}`, "["))
@@ -134,5 +135,67 @@ test "it stops if nobody is reading the notices" with scenarios {
     worker.close_output()
     worker.type_text(apply("a", ["Noor"]))
     expect worker.wait_for_exit(1m) == 1
+  })
+}
+
+test "a later run remembers the awards and the line" with scenarios {
+  with_tool(() => {
+    first = run_command(command, input: apply("a", ["Noor"]) + apply("b", ["Crash", "Oasis"]))
+    expect decisions(first.stdout) == ["a=Noor"]
+
+    withdrawal = `{"type":"withdraw_name","id":"b","name":"Crash"}`
+    second = run_command(command, input: apply("c", ["Nour", "Oasis", "Pearl"]) + withdrawal)
+    expect second.exit_code == 0 and decisions(second.stdout) == ["b=Oasis", "c=Pearl"]
+    expect run_command(command) == CommandResult {}
+  })
+}
+
+test "a desk keeps its rules, and has one worker at a time" with scenarios {
+  with_tool(() => {
+    worker = start_command(command)
+    wait(1s)
+    second = run_command(command, input: apply("a", ["Noor"]))
+    expect second.exit_code == 1 and second.stdout == ""
+    worker.close_input()
+    expect worker.wait_for_exit(1s) == 0
+
+    write_file("rules", `{}`)
+    expect run_command(command) == CommandResult {
+      exit_code: 2,
+      stderr: "name-awards: this desk was started under other rules\n",
+    }
+  })
+}
+
+const rivals = [("a 3", ["Royal", "Noor"]), ("b 1", ["Nour", "Oasis"]), ("c 2", ["Oasis", "Noor"])]
+
+fn rival_applications() -> Text {
+  rivals.map(((id, choices)) => apply(id, choices.map(name => copy name))).join("")
+}
+
+test "whatever fails, no award is lost, changed or given twice" with scenarios {
+  with_tool(() => {
+    first = simulate(() => run_command(command, input: rival_applications()))
+    told = first.stdout
+
+    // A newcomer gets in ahead of the repeats, and so takes the name if the desk has lost anything.
+    second = run_command(command, input: apply("d", ["Nur"]) + rival_applications())
+    expect second.exit_code == 0
+    expected: List<Text> = if told.is_empty() and decisions(second.stdout).has("d=Nur") {
+      ["a 3=", "b 1=Oasis", "c 2=", "d=Nur"]
+    } else {
+      ["a 3=Noor", "b 1=Oasis", "c 2=", "d="]
+    }
+
+    expect Set.of(decisions(told) + decisions(second.stdout)) == Set.of(expected)
+  })
+}
+
+test "whatever fails, each saved application hears its decision without asking" with scenarios {
+  with_tool(() => {
+    first = simulate(() => run_command(command, input: rival_applications()))
+    heard = first.stdout + run_command(command).stdout
+    if heard.is_empty() { return }  // Nothing was saved, and nobody was told that it had been.
+    expect Set.of(decisions(heard)) == Set.of(["a 3=Noor", "b 1=Oasis", "c 2="])
   })
 }

@@ -1,11 +1,13 @@
 // The event loop. It waits for requests and for reviews at the same time, and has the clerk deal
 // with whatever has come.
+import error
 import io
 import json
 import streams
 import system
 import tasks
 import ./clerk { Clerk }
+import ./journal { Journal }
 import ./messages { Notice }
 import ./reviews { Reviews }
 
@@ -13,14 +15,15 @@ pub type Ending = all_decided | reviews_stuck
 
 type Worker {
   clerk: Clerk,
+  journal: Journal,
   reviews: Reviews,
   lines: streams.LineReader = streams.LineReader.new(system.no_limit),
   is_input_open: Bool = true,
 }
 
 // Works until the input has ended, and no review that could decide anything is getting anywhere.
-pub fn run(take clerk: Clerk, take options: reviews.Options) -> Ending {
-  var worker = Worker { clerk, reviews: Reviews(options) }
+pub fn run(take clerk: Clerk, take journal: Journal, take options: reviews.Options) -> Ending {
+  var worker = Worker { clerk, journal, reviews: Reviews(options) }
   ending = worker.work() catch e {
     worker.reviews.stop_all()
     fail e
@@ -33,9 +36,11 @@ pub fn run(take clerk: Clerk, take options: reviews.Options) -> Ending {
 fn Worker.work(edit self) -> Ending {
   loop {
     round = @clerk.finish_round()
+    @journal.save(round.changes)
     announce(round.notices)
     @reviews.want(round.reviews)
     if not @is_input_open and @reviews.are_done_or_stuck() {
+      @journal.mark_all_sent()
       return if round.reviews.is_empty() { :all_decided } else { :reviews_stuck }
     }
 
@@ -58,8 +63,8 @@ fn Worker.take_in_news(edit self) -> Bool {
       @read_lines([])
     }
     :timed_out | :canceled => return not verdicts.is_empty()
-    :failed(reason) => fail io.error("standard input", reason)
-    :malformed => fail io.error("standard input", :other)
+    :failed(reason) => fail error.other("the input can't be read: {reason}")
+    :malformed => fail error.other("the input can't be read")
   }
 
   true

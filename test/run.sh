@@ -33,7 +33,7 @@ END
 chmod +x review
 
 mkfifo requests
-"$PROGRAM" --rules rules.json --reviewer ./review < requests > notices &
+"$PROGRAM" --desk desk --rules rules.json --reviewer ./review < requests > notices &
 worker=$!
 trap 'kill $worker 2> /dev/null || true' EXIT
 exec 3> requests
@@ -51,11 +51,31 @@ wait_for test -e hung.pid
 echo '{"type":"withdraw","id":"hung"}' >&3
 wait_for is_gone hung.pid
 
+if "$PROGRAM" --desk desk --rules rules.json --reviewer ./review < /dev/null; then
+  echo "a second worker opened the desk"
+  exit 1
+fi
+
+# A kill stops the reviews too, and the next run carries on with the same line and the same awards.
+rm hung.pid
+echo '{"type":"apply","id":"second","names":["Noor LLC","Royal Dune","Dune"]}' >&3
+wait_for grep -qF '"awarded","id":"second","name":"Dune"' notices
+printf '#!/bin/sh\nsleep 60 & echo $! > hung.new; mv hung.new hung.pid; wait\n' > review.new
+chmod +x review.new
+mv review.new review
+echo '{"type":"apply","id":"third","names":["Dune LLC","Pearl"]}' >&3
+wait_for test -e hung.pid
+kill -KILL $worker
+wait $worker || true
 exec 3>&-
-wait $worker
+wait_for is_gone hung.pid
+
+printf '#!/bin/sh\necho approved\n' > review
+"$PROGRAM" --desk desk --rules rules.json --reviewer ./review < /dev/null > notices
+grep -qF '"awarded","id":"third","name":"Pearl"' notices
 
 status=0
-echo '{"type":"apply","id":"late","names":["Dune"]}' > more
-"$PROGRAM" --rules rules.json --reviewer ./missing < more > notices 2> errors || status=$?
+echo '{"type":"apply","id":"late","names":["Creek"]}' > more
+"$PROGRAM" --desk desk --rules rules.json --reviewer ./missing < more > notices 2> errors || status=$?
 test $status = 2
 grep -qF "the reviewer won't start" errors
