@@ -28,9 +28,9 @@ pub fn BadRule.message(self) -> Text {
 // The rules, ready to use. They apply in the order of these fields, and each rule's own entries
 // have been through the steps before it, so that an entry covers all of its spellings.
 pub type Matcher {
-  spellings: Replacements<Char> = Replacements {},
+  spellings: List<Replacement<Char>> = [],
   words: Map<Text, Text> = Map(),
-  ignored: Replacements<Text> = Replacements {},
+  ignored: Replacement<Text> = Replacement { standard: [] },
   comparison: Comparison,
 }
 
@@ -41,7 +41,7 @@ pub fn Matcher.new(rules: Rules) -> Matcher {
   for entry in rules.ignored_words {
     phrase = matcher.standard_words(entry)
     if phrase.is_empty() { fail BadRule.empty(entry) }
-    matcher.ignored.add(phrase, [])
+    matcher.ignored.add(phrase)
   }
 
   matcher
@@ -59,20 +59,17 @@ pub fn Matcher.key(self, name: Str) -> Text? {
 }
 
 fn Matcher.add_spellings(edit self, group: [Text]) {
-  standard = fold(group.first() else return)
+  var replacement = Replacement { standard: @respell(group.first() else return) }
   for at, entry in group {
-    spelling = fold(entry)
-    if spelling.is_empty() {
-      if at == 0 { continue }  // The rest of this group is left out of names.
+    spelling = @respell(entry)
+    if not spelling.is_empty() {
+      replacement.add(spelling)
+    } else if at > 0 {  // An empty first entry leaves the rest of the group out of names.
       fail BadRule.empty(entry)
     }
-
-    if @spellings.by_run.get(spelling) is some(other) and other != standard {
-      fail BadRule.in_two_groups(entry)
-    }
-
-    @spellings.add(spelling, standard)
   }
+
+  @spellings.push(replacement)
 }
 
 fn Matcher.add_words(edit self, group: [Text]) {
@@ -96,7 +93,7 @@ fn Matcher.standard_words(self, text: Str) -> List<Text> {
 
 fn Matcher.spelled_words(self, text: Str) -> List<Text> {
   var words = List<Text>(), word = ""
-  for char in @spellings.apply(fold(text)) + [' '] {
+  for char in @respell(text) + [' '] {
     if is_in_word(char) {
       word.push_char(char)
     } else if not word.is_empty() {
@@ -105,6 +102,12 @@ fn Matcher.spelled_words(self, text: Str) -> List<Text> {
   }
 
   words
+}
+
+fn Matcher.respell(self, text: Str) -> List<Char> {
+  var chars = fold(text)
+  for group in @spellings { chars = group.apply(chars) }
+  chars
 }
 
 // Removes the differences that never count: case, accents, invisible characters, presentation
@@ -132,33 +135,27 @@ fn is_in_word(char: Char) -> Bool {
     or unicode.category(char) is :nonspacing_mark | :spacing_mark
 }
 
-// Replaces runs of letters or of words, from left to right, taking the longest run that matches.
-type Replacements<T: Key + Copy + Owned> {
-  by_run: Map<List<T>, List<T>> = Map(),
-  longest: Size = 0,
+// Replaces runs of letters or of words with a standard one. It goes from left to right, and takes
+// the longest run that matches.
+type Replacement<T: Equal + Copy + Owned> { standard: List<T>, longest_first: List<List<T>> = [] }
+
+fn Replacement.add(edit self, take run: List<T>) {
+  require not run.is_empty()
+
+  @longest_first.insert(@longest_first.partition_point(other => other.size >= run.size), run)
 }
 
-fn Replacements.add(edit self, run: [T], replacement: [T]) {
-  @by_run[copy run] = copy replacement
-  @longest = max(@longest, run.size)
-}
-
-fn Replacements.apply(self, items: [T]) -> List<T> {
+fn Replacement.apply(self, items: [T]) -> List<T> {
   var replaced = List<T>(), at = 0
   while at < items.size {
-    (size, replacement) = @longest_match(items[at..]) else (1, items[at..at + 1])
-    replaced.extend(replacement)
-    at += size
+    if @longest_first.first_where(run => items[at..].first_items(run.size) == run) is some(found) {
+      replaced.extend(@standard)
+      at += found.size
+    } else {
+      replaced.push(items[at])
+      at += 1
+    }
   }
 
   replaced
-}
-
-// Returns the size of the longest run that `items` begins with, and its replacement.
-fn Replacements.longest_match(self, items: [T]) -> (Size, [T])? {
-  for size in reverse 1..=min(@longest, items.size) {
-    if @by_run.get(items[..size]) is some(replacement) { return (size, replacement[..]) }
-  }
-
-  none
 }

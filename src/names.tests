@@ -30,6 +30,17 @@ test "spellings in a group are the same, and the longest is matched first" {
   expect not clash(dubai, "Noor", "Nar")
 }
 
+test "groups of spellings that overlap work together, in either order" {
+  var groups: List<List<Text>> = [["ks", "x"], ["k", "q"], ["c", "K"]]
+  if each(false, true) { groups.reverse() }
+  expect clash(Rules { same_spellings: groups }, "Max", each("Maks", "Macs", "Maqs"))
+}
+
+test "a word that a spelling stands for is respelled too" {
+  rules = Rules { same_spellings: [[" and ", "&"], ["e", "a"]], ignored_words: ["and"] }
+  expect clash(rules, "Salt Sand", each("Salt & Sand", "Salt and Sand"))
+}
+
 test "words in a group are the same, however they're spelled" {
   expect clash(dubai, "Mohamed Foods", each("Muhammad Foods", "Mouhamad Foods", "Mohd. Foods"))
   expect not clash(dubai, "Mohd Foods", "Mohdi Foods")
@@ -51,7 +62,6 @@ test "the comparison says whether order and spaces count" (compare: Comparison) 
 }
 
 test "a rule that can't be followed is refused" {
-  expect Matcher(Rules { same_spellings: [["k", "q"], ["c", "K"]] }) fails :in_two_groups("K")
   expect Matcher(Rules { same_words: [["a", "b"], ["b", "c"]] }) fails :in_two_groups("b")
   expect Matcher(Rules { same_words: [["fz", "free zone"]] }) fails :not_one_word("free zone")
   expect Matcher(Rules { same_spellings: [["h", ""]] }) fails :empty("")
