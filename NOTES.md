@@ -16,3 +16,16 @@ SPEC.md is a brief, so these were decided without the owner.
 4. I'm never given a name that the reviewer hasn't approved.
 5. A decision that I've been told is never changed or forgotten.
 6. I wait only while something is really in my way, and I'm told what kind of thing it is.
+
+## Other rules
+- An application is rejected whole, and gets no place in line, if its id is blank or belongs to a different application, if it has no names or lists the very same name twice, or if a name has no words that count. So is one with a control character, or an override of text direction, in its id or a name.
+- An applicant may list two names that clash with each other, since the reviewer may refuse just one.
+- A name is withdrawn by its exact text. Withdrawing every name makes the application unsuccessful, and the id of a closed application can't be used again.
+- A notice never reveals another applicant's id or names.
+- Requests and verdicts that arrive together get one notice for each application, with its latest standing. A withdrawal wins over an approval that arrives with it.
+- Blank lines are skipped, and rejected lines don't affect the exit code.
+- A review is the more promising, the fewer things must fall through before it's needed: the applicant's own higher choices, and earlier applicants who could receive that name. Ties go by arrival. Spare slots go to long shots, and a running review is stopped only if it can no longer matter or takes too long.
+- A review with no verdict is retried after 1 s, doubling up to 5 minutes. After five failures in one run it goes behind all the others. An answer of over 64 KB is no verdict.
+- A reviewer that's missing or can't be run stops the worker when the first review is due.
+- One worker at a time can open a desk. A new worker tells everyone who is waiting where they stand.
+- Rules are refused if a word is in two groups of `same_words`, if an entry there isn't one word, or if an entry has nothing to match.

@@ -35,7 +35,7 @@ pub fn Clerk.new(take matcher: Matcher) -> Clerk { Clerk { matcher } }
 pub fn Clerk.read_line(edit self, number: Int, line: [u8]) {
   if line.trim().is_empty() { return }
   request = json.decode_strict<Request>(line) catch e {
-    return @rejected.push(Rejected { line: number, id: none, reason: "{e}" })
+    return @rejected.push(Rejected { line: number, id: none, reason: "not a request: {e}" })
   }
 
   @carry_out(request) catch e {

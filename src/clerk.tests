@@ -100,7 +100,7 @@ test "a wrong request is rejected, and changes nothing" {
     (`{"type":"withdraw_name","id":"amal","name":"Falcon"}`, "the application is closed"),
     (`{"type":"withdraw_name","id":"badr","name":"Noor"}`, `doesn't list "Noor"`),
     (`{"type":"withdraw","id":"badr","name":"Oasis"}`, "name"),
-    ("nonsense", ""),
+    ("nonsense", "not a request: "),
   )
   var clerk = with_amal_and_badr()
   _ = clerk.tell(0, 0, :approved)

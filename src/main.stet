@@ -28,7 +28,7 @@ Options is cli.Cli {
   timeout as "--timeout DURATION"
 }
 
-type AtOnce = Size where it >= 1, "must be at least 1"
+type AtOnce = Size where 1 <= it
 type Timeout = Duration where it > 0s, "must be more than 0s"
 
 const failed: u8 = 1
@@ -39,8 +39,11 @@ fn report(exit_code: u8, message: Str) -> u8 {
   io.report(exit_code, "name-awards: {system.unquoted_line(message)}")
 }
 
+data NoRules { cause: io.Error }
+
 fn run(options: Options) -> worker.Ending {
-  rules = json.decode_strict<Rules>(io.read(options.rules.path()))
+  contents = io.read(options.rules.path()) catch cause { fail NoRules { cause } }
+  rules = json.decode_strict<Rules>(contents)
   var clerk = Clerk(Matcher(rules))
   saved = Journal.open(options.desk.path(), rules, edit clerk)
   worker.run(clerk, saved, reviews.Options {
@@ -54,6 +57,7 @@ fn main() -> u8 {
   options = cli.read<Options>("name-awards") catch e { return cli.report(e) }
   ending = run(options) catch e {
     return match e {
+      NoRules(problem) => report(bad_setup, "{problem.cause}")
       json.Error(problem) => report(bad_setup, "the rules are wrong: {problem}")
       names.BadRule(problem) => report(bad_setup, "the rules are wrong: {problem.message()}")
       journal.RulesChanged(_) => report(bad_setup, "this desk was started under other rules")

@@ -123,6 +123,7 @@ test "wrong options or rules stop it from starting" with scenarios {
     expect run_command(command) == CommandResult { stderr: created }
     expect run_command("{command} --reviews 0").exit_code == 2
     expect run_command("{command} --timeout 0s").exit_code == 2
+    expect run_command(command.replace("--rules rules", "--rules nowhere")).exit_code == 2
     write_file("rules", each(`{"ignore_words": []}`, `{"ignored_words": [""]}`, "["))
     ran = run_command(command)
     expect ran.exit_code == 2 and ran.stderr.starts_with("name-awards: the rules are wrong: ")

@@ -22,7 +22,7 @@ const longest_retry_delay = 5m
 const grace = 2s  // Between SIGTERM and SIGKILL.
 const max_answer_bytes = 64 << 10
 
-data Attempt { answer: List<u8> = [], is_stopped: Bool = false }
+data Attempt { applicant: Text, answer: List<u8> = [], is_stopped: Bool = false }
 data Setback { failures: Int, retry_at: MonotonicTime }
 
 pub type Reviews {
@@ -123,7 +123,7 @@ fn Reviews.start(edit self, id: ChoiceId, state: Desk) {
   application = state.applications[id.position]
   _ = @commands.send(id, "{application.choices[id.rank].name}\n{application.id}\n")
   @commands.close(id)
-  @running[id] = Attempt {}
+  @running[id] = Attempt { applicant: application.id }
 }
 
 fn Reviews.stop(edit self, id: ChoiceId) {
@@ -146,13 +146,14 @@ fn Reviews.conclude(edit self, id: ChoiceId, attempt: Attempt, status: exec.Exit
     :killed(signal) => "was killed by signal {signal}"
     :timed_out => "took too long"
     :needs_terminal => "needed the terminal"
-    :not_runnable | :failed(_) => "didn't start"
+    :not_runnable => "didn't start"
+    :failed(cause) => "didn't start ({cause})"
   }
 
   failures = @failures(id) + 1
   delay = backoff.delay_after(failures, first_retry_delay, longest_retry_delay)
   @setbacks[id] = Setback { failures, retry_at: Clock.monotonic() + delay }
-  Log.line("the reviewer {problem}, so it will be asked again")
+  Log.line("{attempt.applicant}: the reviewer {problem}, so it will be asked again")
   :no_answer
 }
 

@@ -65,6 +65,7 @@ test "retries slow down, and a stuck review goes behind the others" {
     expect reviews.next_verdicts() == [:no_answer]
   }
 
+  expect Log.lines[0] == `"0": the reviewer exited with 1, so it will be asked again`
   expect 15s <= Clock.monotonic() - began < 16s and reviews.are_done_or_stuck()
   _ = tasks.sleep(1h)
   reviews.want([first_choice(0), first_choice(1)])
