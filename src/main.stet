@@ -28,7 +28,7 @@ Options is cli.Cli {
   timeout as "--timeout DURATION"
 }
 
-type AtOnce = Size where 1 <= it
+type AtOnce = Int where 1 <= it
 type Timeout = Duration where it > 0s, "must be more than 0s"
 
 const failed: u8 = 1

@@ -9,7 +9,7 @@ import ./clerk { Verdict }
 import ./desk { Desk }
 import ./outlook { ChoiceId }
 
-pub data Options { program: Setting, at_once: Size, time_limit: Duration }
+pub data Options { program: Setting, at_once: Int, time_limit: Duration }
 
 pub data CannotRun { reason: LogLine }
 
