@@ -77,7 +77,10 @@ pub fn Clerk.catch_up(edit self, history: [Changes]) -> Bool {
     for event in changes.events {
       match event {
         :request(request) => @carry_out(request) catch _ { return false }
-        :verdict(id, verdict) => @hear(id, verdict)
+        :verdict(id, verdict) => {
+          if id.rank >= (@state.applications.get(id.position)?.choices.size else 0) { return false }
+          @hear(id, verdict)
+        }
       }
     }
   }

@@ -22,6 +22,9 @@ pub type Journal { log: wal.BlockingLog }
 
 // Opens or creates the journal, keeps other workers out of it, and brings a new clerk up to date.
 pub fn Journal.open(folder: Path, rules: Rules, edit clerk: Clerk) -> Journal {
+  // No worker starts on a desk whose history hasn't been found to lead to its decisions.
+  claim if succeeds { Clerk.catch_up returned true }
+
   var saved_rules: Rules? = none, history = List<Changes>(), is_all_sent = true
   log = wal.open_blocking(folder, "journal", record => {
     entry = json.decode_saved<Entry>(record) catch _ { return false }

@@ -1,7 +1,10 @@
 // These tests run the real main on a simulated machine, with a reviewer that takes simulated time.
 import random
 import tasks
-import server/scenarios { CommandResult, HostProcess, run_command, start_command, wait, write_file }
+import server/scenarios {
+  CommandResult, HostProcess, main_host, run_command, start_command, wait, write_file,
+}
+import server/wal
 import ./messages { Form, Notice, Request }
 
 const rules_file = `{"same_spellings": [["u", "oo", "ou"]], "ignored_words": ["llc"]}`
@@ -165,6 +168,82 @@ test "a desk keeps its rules, and has one worker at a time" with scenarios {
       exit_code: 2,
       stderr: "name-awards: this desk was started under other rules\n",
     }
+  })
+}
+
+// Leaves a desk as an earlier run would have, with one round that's written out in the saved
+// format.
+fn save_round(events: [Str], decisions: [Str]) {
+  main_host().run_function(() => {
+    var log = wal.open_blocking("desk", "journal", _ => true)
+    log.append(`{"rules":` + rules_file + "}")
+    log.append(
+      `{"changes":{"events":[` + events.join(",") + `],"decisions":[` + decisions.join(",") + "]}}"
+    )
+    wal.ended(log)
+  })
+}
+
+const a_applies = `{"request":{"type":"apply","id":"a","names":["Noor","Oasis"]}}`
+const b_applies = `{"request":{"type":"apply","id":"b","names":["Nour"]}}`
+const a_is_approved = `{"verdict":[{"position":0,"rank":0},"approved"]}`
+const b_is_approved = `{"verdict":[{"position":1,"rank":0},"approved"]}`
+const a_wins = `{"position":0,"outcome":{"awarded":0}}`
+const b_loses = `{"position":1,"outcome":"unsuccessful"}`
+
+test "a saved history that leads to its decisions is carried on" with scenarios {
+  with_tool(() => {
+    save_round([a_applies, b_applies, b_is_approved, a_is_approved], [a_wins, b_loses])
+    ran = run_command(command, input: apply("c", ["Nur", "Oasis"]))
+    expect ran.exit_code == 0 and decisions(ran.stdout) == ["a=Noor", "b=", "c=Oasis"]
+  })
+}
+
+type Mismatch =
+  | award_without_approval
+  | award_missing
+  | other_name_awarded
+  | clashing_awards
+  | decided_twice
+  | request_for_nobody
+  | verdict_for_nobody
+  | verdict_for_no_name
+
+fn save_mismatch(mismatch: Mismatch) {
+  match mismatch {
+    :award_without_approval => save_round([a_applies], [a_wins])
+    :award_missing => save_round([a_applies, a_is_approved], [])
+    :other_name_awarded =>
+      save_round([a_applies, a_is_approved], [`{"position":0,"outcome":{"awarded":1}}`])
+    :clashing_awards => save_round(
+      [a_applies, b_applies, a_is_approved, b_is_approved],
+      [a_wins, `{"position":1,"outcome":{"awarded":0}}`],
+    )
+    :decided_twice => save_round([a_applies, a_is_approved], [a_wins, a_wins])
+    :request_for_nobody => save_round([`{"request":{"type":"withdraw","id":"a"}}`], [])
+    :verdict_for_nobody => save_round([a_applies, b_is_approved], [])
+    :verdict_for_no_name =>
+      save_round([a_applies, `{"verdict":[{"position":0,"rank":2},"approved"]}`], [])
+  }
+}
+
+test "a saved history that doesn't lead to its decisions stops every start" with scenarios {
+  with_tool(() => {
+    save_mismatch(each(Mismatch.all))
+    for _ in 0..2 {
+      expect run_command(command, input: apply("c", ["Nur"])) == CommandResult {
+        exit_code: 1,
+        stderr: "name-awards: the desk's history doesn't lead to its awards\n",
+      }
+    }
+  })
+}
+
+test "a saved record that can't be understood isn't skipped" with scenarios {
+  with_tool(() => {
+    save_round([a_applies, `{"verdict":[{"position":0,"rank":0},"perhaps"]}`], [])
+    ran = run_command(command, input: apply("c", ["Nur"]))
+    expect ran.exit_code == 1 and ran.stdout == ""
   })
 }
 
