@@ -28,4 +28,4 @@ SPEC.md is a brief, so these were decided without the owner.
 - A review with no verdict is retried after 1 s, doubling up to 5 minutes. After five failures in one run it goes behind all the others. An answer of over 64 KB is no verdict.
 - A reviewer that's missing or can't be run stops the worker when the first review is due.
 - One worker at a time can open a desk. A new worker tells everyone who is waiting where they stand.
-- Rules are refused if a word is in two groups of `same_words`, if an entry there isn't one word, or if an entry has nothing to match.
+- Rules are refused if a word is in two groups of `same_words` that begin with different words, if an entry there isn't one word, or if an entry has nothing to match.

@@ -1,3 +1,6 @@
+import random { Rng }
+import ./plain_names { gaps, letters, unseen }
+
 const dubai = Rules {
   same_spellings: [["u", "o", "oo", "ou"], ["m", "mm"], ["", "'"], [" and ", "&"]],
   same_words: [["mohammed", "muhammad", "mohd"], ["limited", "ltd"]],
@@ -71,4 +74,86 @@ test "a rule that can't be followed is refused" {
 test "adding ignored words never makes a name different" (name: Text) {
   matcher = Matcher(dubai)
   expect matcher.key("The, {name}, LLC") == matcher.key(name)
+}
+
+fn draw_letters(edit rng: Rng) -> Text {
+  var text = ""
+  for _ in 0..=rng.below(2) {
+    text.add(letters[rng.below(letters.size)].0)
+    if rng.below(4) == 0 { text.add(unseen[rng.below(unseen.size)]) }
+  }
+
+  text
+}
+
+fn draw_gap(edit rng: Rng) -> Text { gaps[rng.below(gaps.size)] }
+
+// Most entries are one word. The rest are a phrase, some punctuation or nothing.
+fn draw_entry(edit rng: Rng, odd_one_in: Int) -> Text {
+  if rng.below(odd_one_in) > 0 { return draw_letters(edit rng) }
+  match rng.below(6) {
+    0 => ""
+    1 => draw_gap(edit rng)
+    else => draw_letters(edit rng) + draw_gap(edit rng) + draw_letters(edit rng)
+  }
+}
+
+fn draw_entries(edit rng: Rng, odd_one_in: Int) -> List<Text> {
+  List.filled_by(rng.below(4), _ => draw_entry(edit rng, odd_one_in))
+}
+
+fn draw_rules(edit rng: Rng) -> Rules {
+  Rules {
+    same_spellings: List.filled_by(rng.below(4), _ => draw_entries(edit rng, odd_one_in: 5)),
+    same_words: List.filled_by(rng.below(3), _ => draw_entries(edit rng, odd_one_in: 20)),
+    ignored_words: draw_entries(edit rng, odd_one_in: 3),
+    compare: Comparison.all[rng.below(3)],
+  }
+}
+
+// It's made mostly of the rules' own entries, so that they often apply.
+fn draw_name(edit rng: Rng, rules: Rules) -> Text {
+  entries = (rules.same_spellings + rules.same_words).flat_map(group => group) + rules.ignored_words
+  var name = ""
+  for _ in 0..=rng.below(5) {
+    name.add(entries.get(rng.below(entries.size + 2)) else draw_letters(edit rng))
+    if rng.below(4) > 0 { name.add(draw_gap(edit rng)) }
+  }
+
+  name
+}
+
+test "drawn rules and names get the keys that README.md's rules give" (seed: u64) {
+  var rng = random.new(seed)
+  for _ in 0..10 {
+    rules = draw_rules(edit rng)
+    if not plain_names.can_follow(rules) {
+      expect Matcher(rules) fails _
+      continue
+    }
+
+    matcher = Matcher(rules)
+    for _ in 0..5 {
+      name = draw_name(edit rng, rules)
+      expect (rules, name, matcher.key(name)) == (rules, name, plain_names.key(name, rules))
+    }
+  }
+}
+
+test "whatever else the rules say, the entries of a group come out the same" (seed: u64) {
+  var rng = random.new(seed)
+  for _ in 0..10 {
+    rules = draw_rules(edit rng)
+    if not plain_names.can_follow(rules) { continue }
+    matcher = Matcher(rules)
+    for group in rules.same_spellings + rules.same_words {
+      expect group.all(entry => matcher.key(entry) == matcher.key(group[0]))
+    }
+
+    expect rules.ignored_words.all(entry => matcher.key(entry) is none)
+  }
+}
+
+test "two groups of words may share their first" {
+  expect clash(Rules { same_words: [["co", "company"], ["co", "corp"]] }, "Company", "Corp")
 }

@@ -1,0 +1,101 @@
+// A plain version of README.md's rules for names, written from that page. It shares nothing with
+// names.stet, and knows no Unicode but the characters below.
+import ./names { Rules }
+
+// Each character that drawn names are made of, and what's left of it once the differences that
+// never count are gone.
+pub const letters = [
+  ("a", "a"),
+  ("A", "a"),
+  ("Á", "a"),
+  ("a\u{301}", "a"),
+  ("𝐀", "a"),
+  ("ａ", "a"),
+  ("s", "s"),
+  ("S", "s"),
+  ("ß", "ss"),
+  ("ℬ", "b"),
+  ("b", "b"),
+  ("ا", "ا"),
+  ("أ", "ا"),
+  ("ﺍ", "ا"),
+  ("1", "1"),
+  ("١", "1"),
+]
+
+pub const unseen = ["\u{200b}", "\u{ad}", "\u{300}", "\u{640}", "\u{64e}", "\u{670}"]
+pub const gaps = [" ", "-", "&", "'", ". "]
+
+fn plain(text: Str) -> Text {
+  var left: Text = text
+  for (written, meant) in letters { left = left.replace(written, meant) }
+  for char in unseen { left = left.replace(char, "") }
+  left
+}
+
+fn replace_longest(text: Str, spellings: [Text], standard: Str) -> Text {
+  first = text.char_list().first() else return ""
+  found = spellings.filter(spelling => spelling != "" and text.starts_with(spelling))
+  if found.max_by(spelling => spelling.size) is some(longest) {
+    standard + replace_longest(text.trim_prefix(longest), spellings, standard)
+  } else {
+    "{first}" + replace_longest(text.trim_prefix("{first}"), spellings, standard)
+  }
+}
+
+fn respelled(text: Str, groups: [List<Text>]) -> Text {
+  last = groups.last() else return plain(text)
+  earlier = groups[..groups.size - 1]
+  spellings = last.map(entry => respelled(entry, earlier))
+  replace_longest(respelled(text, earlier), spellings, spellings.first() else "")
+}
+
+fn spelled_words(text: Str, rules: Rules) -> List<Text> {
+  var spaced = respelled(text, rules.same_spellings)
+  for mark in ["-", "&", "'", "."] { spaced = spaced.replace(mark, " ") }
+  spaced.words().map(word => copy word)
+}
+
+// The first word of each group of `same_words` that has this one.
+fn standards(word: Str, rules: Rules) -> List<Text> {
+  rules.same_words
+    .map(group => group.flat_map(entry => spelled_words(entry, rules)))
+    .filter(words => words.has(word))
+    .map(words => words[0])
+}
+
+fn standard_words(text: Str, rules: Rules) -> List<Text> {
+  spelled_words(text, rules).map(word => standards(word, rules).first() else word)
+}
+
+pub fn key(name: Str, rules: Rules) -> Text? {
+  // With each word in brackets, only whole words can match.
+  phrases = rules.ignored_words.map(entry => bracketed(entry, rules))
+  kept = replace_longest(bracketed(name, rules), phrases, "")
+  words = kept.replace("<", "").replace(">", " ").words().map(word => copy word)
+  if words.is_empty() { return none }
+  match rules.compare {
+    :words_in_order => words.join(" ")
+    :words_in_any_order => words.sorted().join(" ")
+    :letters => words.join("")
+  }
+}
+
+fn bracketed(text: Str, rules: Rules) -> Text {
+  standard_words(text, rules).map(word => "<{word}>").join("")
+}
+
+pub fn can_follow(rules: Rules) -> Bool {
+  for at, group in rules.same_spellings {
+    for place, entry in group {
+      if place > 0 and respelled(entry, rules.same_spellings[..at]) == "" { return false }
+    }
+  }
+
+  for entry in rules.same_words.flat_map(group => group) {
+    [word] = spelled_words(entry, rules) else return false
+    if Set.of(standards(word, rules)).size > 1 { return false }
+  }
+
+  rules.ignored_words.all(entry => not spelled_words(entry, rules).is_empty())
+}
