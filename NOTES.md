@@ -6,6 +6,7 @@ SPEC.md is a brief, so these were decided without the owner.
 - **What can be withdrawn?** One name, or a whole application, until it's decided. So an applicant "could still receive" every name of theirs that isn't refused, withdrawn or taken, however far down their list it is.
 - **Can an award be given back?** No. Every decision is final, since later ones were built on it.
 - **Can the rules change?** Not for a desk that has started, because two awarded names might clash under the new ones.
+- **What if a newer worker finds a clash that an older one missed?** It won't start on a desk whose saved decisions it wouldn't have made, and there's no way yet to excuse them. This could happen to a desk that was started before "ı" matched "I", and before the rarer Latin accents and Arabic vowel signs were dropped, if it has names that differ only in those. Rules with an entry that's nothing but such a mark are now refused too.
 - **Is a review about a name, or about one applicant's use of it?** About one applicant's, since a family name or a brand may be allowed only to its owner. Two applicants who list the same name each get a review.
 - **What if a review never gives a verdict?** It's tried again and never counts as a refusal, so those behind it keep waiting until the name is withdrawn.
 
@@ -19,6 +20,7 @@ SPEC.md is a brief, so these were decided without the owner.
 
 ## Other rules
 - An application is rejected whole, and gets no place in line, if its id is blank or belongs to a different application, if it has no names or lists the very same name twice, or if a name has no words that count. So is one with a control character, or an override of text direction, in its id or a name.
+- The Turkish "ı" matches "i", since both have the capital "I". Letters such as "ø" and "ł" aren't taken for accented ones, so they match "o" and "l" only if `same_spellings` says so.
 - An applicant may list two names that clash with each other, since the reviewer may refuse just one.
 - A name is withdrawn by its exact text. Withdrawing every name makes the application unsuccessful, and the id of a closed application can't be used again.
 - A notice never reveals another applicant's id or names.

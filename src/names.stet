@@ -113,20 +113,42 @@ fn Matcher.respell(self, text: Str) -> List<Char> {
 // Removes the differences that never count: case, accents, invisible characters, presentation
 // forms, and the script that a digit is written in.
 fn fold(text: Str) -> List<Char> {
+  // These have to go before the rest is decomposed. An invisible character would keep the marks
+  // around it out of order, and a lone vowel sign would leave a space.
+  var visible = ""
+  for char in text.chars {
+    if unicode.is_default_ignorable(char) or is_lone_vowel_sign(char) { continue }
+    visible.push_char(char)
+  }
+
   var folded = List<Char>()
-  for char in unicode.nfkd(unicode.fold_full(unicode.nfkd(text))).chars {
-    if is_accent(char) or unicode.is_default_ignorable(char) { continue }
-    folded.push(if unicode.digit_value(char) is some(digit) { Char(u8('0' + digit)) } else { char })
+  for char in unicode.nfkd(unicode.fold_full(unicode.nfkd(visible))).chars {
+    if not is_accent(char) { folded.push(plain_form(char)) }
   }
 
   folded
 }
 
+fn plain_form(char: Char) -> Char {
+  if unicode.digit_value(char) is some(digit) { return Char(u8('0' + digit)) }
+  if char == 'ı' { 'i' } else { char }  // Unicode doesn't fold it, though its capital is I.
+}
+
 // Covers Latin accents, and Arabic's vowel signs and the tatweel that stretches a word. The marks
 // of other scripts are kept, since in Hindi, say, they're most of the vowels.
 fn is_accent(char: Char) -> Bool {
-  char is '\u{300}'..='\u{36f}' | '\u{610}'..='\u{61a}' | '\u{640}' | '\u{64b}'..='\u{65f}'
-    | '\u{670}'
+  match char {
+    '\u{300}'..='\u{36f}' | '\u{1ab0}'..='\u{1aff}' | '\u{1dc0}'..='\u{1dff}' => true
+    '\u{fe20}'..='\u{fe2f}' => true
+    // Unicode doesn't put these in Arabic's script, because Syriac has them too.
+    '\u{640}' | '\u{64b}'..='\u{655}' | '\u{670}' => true
+    else => unicode.category(char) is :nonspacing_mark and unicode.script(char) is :arabic
+  }
+}
+
+// Arabic's vowel signs as presentation forms, which text that's copied from a PDF often has.
+fn is_lone_vowel_sign(char: Char) -> Bool {
+  char is '\u{fc5e}'..='\u{fc63}' | '\u{fe70}'..='\u{fe72}' | '\u{fe74}' | '\u{fe76}'..='\u{fe7f}'
 }
 
 fn is_in_word(char: Char) -> Bool {
