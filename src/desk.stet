@@ -30,8 +30,10 @@ pub type Desk {
   claim every position, application in @applications {
     is_deserved(@applications, position, application.choices, application.outcome)
   }
-  // Nobody loses their place in line, and a decision is final.
+  // Nobody loses their place in line or has their list changed, and a decision is final.
   claim every method { carries_on(old @applications, @applications) }
+  // An application starts with nothing reviewed, and only `set_status` changes that.
+  claim every method except [set_status] { keeps_statuses(old @applications, @applications) }
   // `holders` lists exactly the awards.
   claim every position, application in @applications {
     if award(application) is some(won) { @holders.get(won.key) == position }
@@ -54,6 +56,9 @@ pub fn Desk.is_live(self, choice: Choice) -> Bool {
 
 // Puts an application at the back of the line.
 pub fn Desk.add(edit self, id: Str, take choices: List<Choice>) {
+  proved require every choice in choices { choice.status is :unreviewed }
+  claim @applications == old @applications + [Application { id, choices: old choices }]
+
   @applications.push(Application { id, choices })
 }
 
@@ -61,12 +66,14 @@ pub fn Desk.set_status(edit self, position: Size, rank: Size, take status: Statu
   require position < @applications.size and @applications[position].outcome is :open
   require rank < @applications[position].choices.size
   require not @applications[position].choices[rank].is_ruled_out()
+  claim only_marks(old @applications, @applications, position, rank, old status)
 
   @applications[position].choices[rank].status = status
 }
 
 pub fn Desk.withdraw(edit self, position: Size) {
   require position < @applications.size and @applications[position].outcome is :open
+  claim only_withdraws(old @applications, @applications, position)
 
   @applications[position].outcome = :withdrawn
 }
@@ -221,9 +228,48 @@ spec fn Desk.may_close(self, position: Int, outcome: Outcome) -> Bool {
   }
 }
 
-spec fn carries_on(before: [Application], after: [Application]) -> Bool {
+pub spec fn carries_on(before: [Application], after: [Application]) -> Bool {
   after.size >= before.size and every at, was in before {
-    after[at].id == was.id and (was.outcome is :open or after[at] == was)
+    after[at].id == was.id
+      and has_same_names(was.choices, after[at].choices)
+      and (was.outcome is :open or after[at] == was)
+  }
+}
+
+spec fn has_same_names(before: [Choice], after: [Choice]) -> Bool {
+  after.size == before.size
+    and every rank, was in before { after[rank].name == was.name and after[rank].key == was.key }
+}
+
+spec fn keeps_statuses(before: [Application], after: [Application]) -> Bool {
+  every at, application in after {
+    if at < before.size {
+      application.choices == before[at].choices
+    } else {
+      every choice in application.choices { choice.status is :unreviewed }
+    }
+  }
+}
+
+// One choice has a new status, and nothing else has changed.
+pub spec fn only_marks(
+  before: [Application],
+  after: [Application],
+  position: Int,
+  rank: Int,
+  status: Status,
+) -> Bool {
+  after.size == before.size and carries_on(before, after) and every at, was in before {
+    after[at].outcome == was.outcome and every place, choice in was.choices {
+      after[at].choices[place].status
+        == if at == position and place == rank { status } else { choice.status }
+    }
+  }
+}
+
+pub spec fn only_withdraws(before: [Application], after: [Application], position: Int) -> Bool {
+  after.size == before.size and every at, was in before {
+    after[at] == if at == position { Application { ..was, outcome: :withdrawn } } else { was }
   }
 }
 
