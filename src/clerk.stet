@@ -1,7 +1,7 @@
 // Turns requests and verdicts into changes at the desk, and those into notices. The clerk works in
 // rounds: it takes in whatever has happened, and then settles the desk once.
 import json
-import ./desk { Application, Choice, Desk, Outcome }
+import ./desk { Application, Choice, Desk, Outcome, carries_on, only_marks, only_withdraws }
 import ./messages {
   Applicant, Awarded, Form, Notice, PassedOver, Rejected, Request, Unsuccessful, Waiting,
 }
@@ -29,10 +29,34 @@ pub type Clerk {
   rejected: List<Rejected> = [],
   events: List<Event> = [],
 }
+  // Each key is what the rules make of its name, so the desk's claims are about names that clash.
+  claim every application in @state.applications {
+    every choice in application.choices { @matcher.key(choice.name) == choice.key }
+  }
+  claim every method { identical(@matcher, old @matcher) }
+  // The desk is never swapped for one that has forgotten something.
+  claim every method { carries_on(old @state.applications, @state.applications) }
+  // The reviewer reads each of these as one line, so it's asked about just that name.
+  claim every application in @state.applications {
+    is_printable(application.id)
+      and every choice in application.choices { is_printable(choice.name) }
+  }
+  // An id leads to its own application, so no two have the same one.
+  claim every position, application in @state.applications {
+    @positions.get(application.id) == position
+  }
+  claim every id, position in @positions {
+    position < @state.applications.size and @state.applications[position].id == id
+  }
 
 pub fn Clerk.new(take matcher: Matcher) -> Clerk { Clerk { matcher } }
 
 pub fn Clerk.read_line(edit self, number: Int, line: [u8]) {
+  claim if json.decode_strict<Request>(line) returns request {
+    @state.applications == old @state.applications
+      or is_carried_out(request, old @state.applications, @state.applications)
+  }
+
   if line.trim().is_empty() { return }
   request = json.decode_strict<Request>(line) catch e {
     return @rejected.push(Rejected { line: number, id: none, reason: "not a request: {e}" })
@@ -108,6 +132,12 @@ fn Clerk.settle(edit self) -> List<Decision> {
 // Any request can be repeated, so that a sender who isn't sure that it arrived can send it again.
 // Each kind returns whether it changed anything.
 fn Clerk.carry_out(edit self, request: Request) {
+  claim if succeeds {
+    is_carried_out(request, old @state.applications, @state.applications)
+  } else {
+    @state.applications == old @state.applications and @events == old @events
+  }
+
   is_change = match request {
     :apply(form) => @apply(form)
     :withdraw(applicant) => @withdraw(@position_of(applicant.id))
@@ -124,6 +154,9 @@ fn Clerk.position_of(self, id: Str) -> Size {
 }
 
 fn Clerk.apply(edit self, form: Form) -> Bool {
+  // A new application is turned away only for the reasons in NOTES.md.
+  claim if not (old @positions).has(form.id) { succeeds == is_acceptable(form, @matcher) }
+
   if @positions.get(form.id) is some(position) {
     if @state.applications[position].choices.map(choice => choice.name) == form.names {
       return false
@@ -147,6 +180,11 @@ fn Clerk.apply(edit self, form: Form) -> Bool {
 }
 
 fn Clerk.choice(self, name: Str) -> Choice {
+  claim succeeds == (is_printable(name) and @matcher.key(name) is not none)
+  claim if succeeds {
+    result.name == name and @matcher.key(name) == result.key and result.status is :unreviewed
+  }
+
   check_characters(name)
   key = @matcher.key(name)
     else fail Rejection { reason: "{json.quote(name)} has no words that count" }
@@ -156,7 +194,11 @@ fn Clerk.choice(self, name: Str) -> Choice {
 // The reviewer reads a line for each, and an override of direction could make one name look like
 // another. The plain direction marks are harmless, and common in Arabic text.
 fn check_characters(text: Str) {
+  claim succeeds == is_printable(text)
+
   for char in text.chars {
+    invariant is_printable(text) == is_printable(_rest)
+
     if char.is_unsafe_to_print() and char is not '\u{61c}' | '\u{200e}' | '\u{200f}' {
       fail Rejection { reason: "{json.quote(text)} has a control character" }
     }
@@ -206,5 +248,55 @@ fn why_lost(choice: Choice) -> PassedOver {
     :refused(reason) => PassedOver { name: choice.name, why: :refused, reason }
     :withdrawn => PassedOver { name: choice.name, why: :withdrawn }
     :unreviewed | :delayed | :approved => PassedOver { name: choice.name, why: :taken }
+  }
+}
+
+// The terms that the claims use. They call none of the code above.
+
+// The request has had its effect, now or when it was first sent, and nothing else has changed.
+spec fn is_carried_out(request: Request, before: [Application], after: [Application]) -> Bool {
+  match request {
+    :apply(form) => if any was in before { was.id == form.id } {
+      after == before and any was in before { is_as_sent(was, form) }
+    } else {
+      after.size == before.size + 1
+        and after[..before.size] == before
+        and is_as_sent(after[before.size], form)
+        and after[before.size].outcome is :open
+    }
+    :withdraw(applicant) => any at, was in before {
+      was.id == applicant.id and only_withdraws(before, after, at)
+    }
+    :withdraw_name(one) => any at, was in before {
+      was.id == one.id and any rank, choice in was.choices {
+        choice.name == one.name
+          and if choice.status is :refused(_) | :withdrawn {
+            after == before
+          } else {
+            only_marks(before, after, at, rank, :withdrawn)
+          }
+      }
+    }
+    :status(_) => after == before
+  }
+}
+
+spec fn is_as_sent(application: Application, form: Form) -> Bool {
+  application.id == form.id
+    and application.choices.size == form.names.size
+    and every rank, name in form.names { application.choices[rank].name == name }
+}
+
+spec fn is_acceptable(form: Form, matcher: Matcher) -> Bool {
+  not form.id.is_blank()
+    and is_printable(form.id)
+    and form.names.size > 0
+    and form.names.all_distinct(name => name)
+    and every name in form.names { is_printable(name) and matcher.key(name) is not none }
+}
+
+spec fn is_printable(text: Str) -> Bool {
+  every char in text.chars {
+    not char.is_unsafe_to_print() or char is '\u{61c}' | '\u{200e}' | '\u{200f}'
   }
 }
