@@ -1,7 +1,7 @@
 // Turns requests and verdicts into changes at the desk, and those into notices. The clerk works in
 // rounds: it takes in whatever has happened, and then settles the desk once.
 import json
-import ./desk { Application, Choice, Desk, Outcome, carries_on, only_marks, only_withdraws }
+import ./desk { Application, Choice, Desk, Outcome, Status, carries_on, only_marks, only_withdraws }
 import ./messages {
   Applicant, Awarded, Form, Notice, PassedOver, Rejected, Request, Unsuccessful, Waiting,
 }
@@ -36,6 +36,10 @@ pub type Clerk {
   claim every method { identical(@matcher, old @matcher) }
   // The desk is never swapped for one that has forgotten something.
   claim every method { carries_on(old @state.applications, @state.applications) }
+  // A name is approved or refused only by hearing of it, now or in an earlier run.
+  claim every method except [hear, catch_up] {
+    verdicts_come_from([], old @state.applications, @state.applications)
+  }
   // The reviewer reads each of these as one line, so it's asked about just that name.
   claim every application in @state.applications {
     is_printable(application.id)
@@ -69,6 +73,12 @@ pub fn Clerk.read_line(edit self, number: Int, line: [u8]) {
 
 // A verdict that comes too late to matter is ignored.
 pub fn Clerk.hear(edit self, id: ChoiceId, verdict: Verdict) {
+  claim if awaits_verdict(old @state.applications, id) {
+    only_marks(old @state.applications, @state.applications, id.position, id.rank, means(verdict))
+  } else {
+    @state.applications == old @state.applications
+  }
+
   application = @state.applications[id.position]
   if application.outcome is not :open or not application.choices[id.rank].needs_review() { return }
   if verdict is :no_answer and application.choices[id.rank].status is :delayed { return }
@@ -97,8 +107,14 @@ pub fn Clerk.finish_round(edit self) -> Round {
 // Goes through earlier rounds again, and returns whether that leads to the same decisions. The
 // desk is only settled at the end, which decides the same, and keeps a long history quick.
 pub fn Clerk.catch_up(edit self, history: [Changes]) -> Bool {
+  claim verdicts_come_from(history, old @state.applications, @state.applications)
+
   for changes in history {
+    invariant verdicts_come_from(history, old @state.applications, @state.applications)
+
     for event in changes.events {
+      invariant verdicts_come_from(history, old @state.applications, @state.applications)
+
       match event {
         :request(request) => @carry_out(request) catch _ { return false }
         :verdict(id, verdict) => {
@@ -298,5 +314,45 @@ spec fn is_acceptable(form: Form, matcher: Matcher) -> Bool {
 spec fn is_printable(text: Str) -> Bool {
   every char in text.chars {
     not char.is_unsafe_to_print() or char is '\u{61c}' | '\u{200e}' | '\u{200f}'
+  }
+}
+
+spec fn awaits_verdict(line: [Application], id: ChoiceId) -> Bool {
+  application = line.get(id.position) else return false
+  choice = application.choices.get(id.rank) else return false
+  application.outcome is :open and choice.status is :unreviewed | :delayed
+}
+
+spec fn means(verdict: Verdict) -> Status {
+  match verdict {
+    :approved => :approved
+    :refused(reason) => :refused(reason)
+    :no_answer => :delayed
+  }
+}
+
+// Each choice that's approved or refused was so before, or has that very verdict in the history.
+spec fn verdicts_come_from(
+  history: [Changes],
+  before: [Application],
+  after: [Application],
+) -> Bool {
+  every at, application in after {
+    every rank, choice in application.choices {
+      choice.status is not :approved | :refused(_)
+        or before.get(at)?.choices.get(rank)?.status == choice.status
+        or has_verdict(history, at, rank, choice.status)
+    }
+  }
+}
+
+spec fn has_verdict(history: [Changes], position: Int, rank: Int, status: Status) -> Bool {
+  any changes in history {
+    any event in changes.events {
+      event is :verdict(id, verdict)
+        and id.position == position
+        and id.rank == rank
+        and means(verdict) == status
+    }
   }
 }

@@ -12,6 +12,10 @@ import ./names { Matcher, Rules }
 import ./reviews
 import ./worker
 
+// A verdict reaches the desk only from a review, or from the saved history.
+claim never uses Clerk.hear except [worker.run, Clerk.catch_up]
+claim never uses Clerk.catch_up except [Journal.open]
+
 // Reviews company names concurrently, and awards them as if in arrival order.
 data Options {
   desk: cli.File,          // the folder that keeps the applications and awards

@@ -11,13 +11,15 @@ const rules_file = `{"same_spellings": [["u", "oo", "ou"]], "ignored_words": ["l
 const command = "--desk desk --rules rules --reviewer review"
 
 // An id such as "amal 30" makes each of that applicant's reviews take 30 s. Royal names are
-// refused, and one with "Crash" in it never gets a verdict.
+// refused, a family name is approved only for that family, and one with "Crash" in it never gets a
+// verdict.
 fn reviewer(_program: Str) -> u8 {
   input = io.read_stdin() catch _ { return 1 }
   [name, id] = input.utf8_lossy().lines().map(line => copy line) else return 1
   _ = tasks.sleep(Duration.from_seconds(id.words().last()?.to_int() else 1))
   if name.contains("Crash") { return 1 }
-  Console.print(if name.contains("Royal") { "refused: needs consent" } else { "approved" })
+  needs_consent = name.contains("Royal") or (name.contains("Haddad") and not id.contains("haddad"))
+  Console.print(if needs_consent { "refused: needs consent" } else { "approved" })
   0
 }
 
@@ -72,6 +74,14 @@ test "a withdrawal frees a name at once, and its review isn't waited for" with s
     worker.close_input()
     expect worker.wait_for_exit(5s) == 0
     expect decisions(worker.stdout()) == ["badr 1=Nour"]
+  })
+}
+
+test "one applicant's approval isn't another's, whichever review ends first" with scenarios {
+  with_tool(() => {
+    (first, second) = each(("amal 1", "haddad 9"), ("amal 9", "haddad 1"))
+    ran = run_command(command, input: apply(first, ["Haddad"]) + apply(second, ["Haddad"]))
+    expect decisions(ran.stdout) == ["{first}=", "{second}=Haddad"]
   })
 }
 

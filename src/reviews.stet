@@ -6,7 +6,7 @@ import exec
 import system
 import tasks
 import ./clerk { Verdict }
-import ./desk { Desk }
+import ./desk { Application, Desk }
 import ./outlook { ChoiceId }
 
 pub data Options { program: Setting, at_once: Int, time_limit: Duration }
@@ -61,6 +61,21 @@ pub fn Reviews.wait(edit self) {
 
 // Returns what came of the reviews that have ended. Call `want` again if there are any.
 pub fn Reviews.collect(edit self) -> List<(ChoiceId, Verdict)> {
+  // What a reviewer prints, and how it ends, count only for its own review.
+  claim before Reviews.add_output(_, id, bytes) {
+    last children.Children<ChoiceId>.next returned some(:output(from, printed))
+      and from == id
+      and printed == bytes
+  }
+
+  claim before Reviews.conclude(_, id, _, status) {
+    last children.Children<ChoiceId>.next returned some(:exited(from, ended))
+      and from == id
+      and ended.status == status
+  }
+
+  claim every (id, verdict) in result { Reviews.conclude(_, id, _, _) returned verdict }
+
   var verdicts = List<(ChoiceId, Verdict)>()
   while @commands.next() is some(event) {
     match event {
@@ -100,6 +115,11 @@ fn Reviews.time_to_next_retry(self) -> Duration {
 }
 
 fn Reviews.start(edit self, id: ChoiceId, state: Desk) {
+  // The reviewer is asked about this very name, for this very applicant.
+  claim before children.Children<ChoiceId>.send(_, to, question) {
+    to == id and question == question_for(state.applications[id.position], id.rank)
+  }
+
   settings = exec.Start {
     input: :pipe,
     output: :pipe,
@@ -136,6 +156,13 @@ fn Reviews.add_output(edit self, id: ChoiceId, bytes: [u8]) {
 }
 
 fn Reviews.conclude(edit self, id: ChoiceId, attempt: Attempt, status: exec.ExitStatus) -> Verdict {
+  // A reviewer that fails or is stopped gives no verdict, whatever it printed.
+  claim result is :no_answer or (status is :exited(0) and not attempt.is_stopped)
+  claim (result is :approved)
+    == (status is :exited(0)
+      and not attempt.is_stopped
+      and attempt.answer.utf8_lossy().trim() == "approved")
+
   problem: LogLine = match status {
     :exited(0) if not attempt.is_stopped => {
       if read_verdict(attempt.answer) is some(verdict) { return verdict }
@@ -163,4 +190,9 @@ fn read_verdict(answer: [u8]) -> Verdict? {
     ("refused", reason) => :refused((reason else "").trim())
     else => none
   }
+}
+
+spec fn question_for(application: Application, rank: Int) -> [u8] {
+  choice = application.choices.get(rank) else return []
+  choice.name.bytes + ['\n'] + application.id.bytes + ['\n']
 }

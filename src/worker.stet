@@ -23,6 +23,11 @@ type Worker {
 
 // Works until the input has ended, and no review that could decide anything is getting anywhere.
 pub fn run(take clerk: Clerk, take journal: Journal, take options: reviews.Options) -> Ending {
+  // The clerk hears only the verdicts that reviews have given, each for the name that it was about.
+  claim before Clerk.hear(_, id, verdict) {
+    last Reviews.collect returned verdicts and verdicts.has((id, verdict))
+  }
+
   var worker = Worker { clerk, journal, reviews: Reviews(options) }
   ending = worker.work() catch e {
     worker.reviews.stop_all()
