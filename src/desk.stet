@@ -51,6 +51,12 @@ pub fn Choice.is_ruled_out(self) -> Bool { @status is :refused(_) | :withdrawn }
 // Whether an open application could still receive this choice of its own. It doesn't matter how
 // well its higher choices are doing, since the applicant may withdraw them.
 pub fn Desk.is_live(self, choice: Choice) -> Bool {
+  claim every position, application in @applications {
+    if application.outcome is :open and application.choices.has(choice) {
+      result == not is_lost(@applications, position, choice)
+    }
+  }
+
   not choice.is_ruled_out() and not @holders.has(choice.key)
 }
 
@@ -82,10 +88,7 @@ pub fn Desk.withdraw(edit self, position: Size) {
 // because an award never takes anything from an earlier applicant.
 pub fn Desk.settle(edit self) -> List<Size> {
   // Nobody is left waiting without a reason.
-  claim every at, application in @applications {
-    if application.outcome is :open { has_to_wait(@applications, at, application.choices) }
-  }
-
+  claim is_settled(@applications)
   claim only_decides(old @applications, @applications)
   claim reports(result, old @applications, @applications)
 
@@ -163,7 +166,7 @@ fn Desk.close(edit self, position: Size, outcome: Outcome) {
 
 // The terms that the claims use. They call none of the code above.
 
-spec fn award(application: Application) -> Choice? {
+pub spec fn award(application: Application) -> Choice? {
   if application.outcome is :awarded(rank) { application.choices.get(rank) } else { none }
 }
 
@@ -171,28 +174,30 @@ spec fn has_won(application: Application, key: Text) -> Bool {
   award(application) is some(won) and won.key == key
 }
 
-spec fn is_in_play(choice: Choice) -> Bool { choice.status is :unreviewed | :delayed | :approved }
+pub spec fn is_in_play(choice: Choice) -> Bool {
+  choice.status is :unreviewed | :delayed | :approved
+}
 
 spec fn lists(choices: [Choice], key: Text) -> Bool {
   any choice in choices { is_in_play(choice) and choice.key == key }
 }
 
-spec fn is_taken_before(line: [Application], position: Int, key: Text) -> Bool {
+pub spec fn is_taken_before(line: [Application], position: Int, key: Text) -> Bool {
   any earlier, other in line { earlier < position and has_won(other, key) }
 }
 
-spec fn is_wanted_before(line: [Application], position: Int, key: Text) -> Bool {
+pub spec fn is_wanted_before(line: [Application], position: Int, key: Text) -> Bool {
   any earlier, other in line {
     earlier < position and other.outcome is :open and lists(other.choices, key)
   }
 }
 
 // The only fair reasons to pass over a choice.
-spec fn is_lost(line: [Application], position: Int, choice: Choice) -> Bool {
+pub spec fn is_lost(line: [Application], position: Int, choice: Choice) -> Bool {
   not is_in_play(choice) or is_taken_before(line, position, choice.key)
 }
 
-spec fn is_best(line: [Application], position: Int, choices: [Choice], rank: Int) -> Bool {
+pub spec fn is_best(line: [Application], position: Int, choices: [Choice], rank: Int) -> Bool {
   0 <= rank < choices.size
     and not is_lost(line, position, choices[rank])
     and every higher in 0..rank { is_lost(line, position, choices[higher]) }
@@ -216,6 +221,12 @@ spec fn has_to_wait(line: [Application], position: Int, choices: [Choice]) -> Bo
   any rank, choice in choices {
     is_best(line, position, choices, rank)
       and (choice.status is not :approved or is_wanted_before(line, position, choice.key))
+  }
+}
+
+pub spec fn is_settled(line: [Application]) -> Bool {
+  every at, application in line {
+    if application.outcome is :open { has_to_wait(line, at, application.choices) }
   }
 }
 
@@ -274,7 +285,7 @@ pub spec fn only_withdraws(before: [Application], after: [Application], position
 }
 
 // No verdict is invented, and nobody is added or withdrawn.
-spec fn only_decides(before: [Application], after: [Application]) -> Bool {
+pub spec fn only_decides(before: [Application], after: [Application]) -> Bool {
   after.size == before.size and every at, was in before {
     after[at].choices == was.choices
       and (after[at].outcome is :withdrawn) == (was.outcome is :withdrawn)

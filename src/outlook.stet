@@ -1,6 +1,6 @@
 // What's in each open application's way, and which reviews are most worth starting. Nothing here
 // can affect who gets a name.
-import ./desk { Choice, Desk }
+import ./desk { Application, Choice, Desk, is_best, is_lost, is_settled, is_wanted_before }
 
 pub type Obstacle =
   | review            // The name's review hasn't ended.
@@ -19,16 +19,55 @@ pub data Outlook {
 }
 
 // The earlier applicants who could still receive one key.
-data Rivals { count: Size = 0, is_a_best_choice: Bool = false, last: Size? = none }
+type Rivals { count: Size = 0, is_a_best_choice: Bool = false, last: Size? = none }
+  claim if @last is not none or @is_a_best_choice { @count > 0 }
 
 // Call it on a desk that has been settled.
 pub fn Outlook.of(state: Desk) -> Outlook {
+  proved require is_settled(state.applications)
+
+  // Each open application, and no other, is given its best remaining choice and its true obstacles.
+  claim are_true_up_to(state.applications.size, state.applications, result.waits)
+
+  spec line = state.applications
   var waits = Map<Size, Wait>(), reviews = List<(Int, ChoiceId)>(), rivals = Map<Str, Rivals>()
   for position, application in state.applications {
+    invariant are_true_up_to(position, line, waits)
+    invariant every key: Str {
+      has_rival(rivals, key) == is_live_before(line, position, key)
+    }
+
+    invariant every key: Str {
+      has_best_rival(rivals, key) == is_best_before(line, position, key)
+    }
+
     if application.outcome is not :open { continue }
     var live_above = 0
     for rank, choice in application.choices {
+      invariant live_above >= 0
+      invariant (live_above == 0)
+        == every higher in 0..rank { is_lost(line, position, application.choices[higher]) }
+      invariant are_true_up_to(if live_above == 0 { position } else { position + 1 }, line, waits)
+      invariant every key: Str {
+        has_rival(rivals, key)
+          == (is_live_before(line, position, key) or any higher in 0..rank {
+            not is_lost(line, position, application.choices[higher])
+              and application.choices[higher].key == key
+          })
+      }
+
+      invariant every key: Str {
+        has_best_rival(rivals, key)
+          == (is_best_before(line, position, key) or any higher in 0..rank {
+            is_best(line, position, application.choices, higher)
+              and application.choices[higher].key == key
+          })
+      }
+
+      prove state.is_live(choice) == not is_lost(line, position, choice)
       if not state.is_live(choice) { continue }
+      prove is_live_before(line, position, choice.key)
+        == is_wanted_before(line, position, choice.key)
       edit earlier = rivals.get_or_insert(choice.key, Rivals {})
       if live_above == 0 {
         waits[position] = Wait { rank, obstacles: obstacles(choice, earlier) }
@@ -40,7 +79,7 @@ pub fn Outlook.of(state: Desk) -> Outlook {
         reviews.push((live_above + earlier.count_before(position), ChoiceId { position, rank }))
       }
 
-      earlier.add(position, is_best: live_above == 0)
+      earlier.add(position, is_their_best: live_above == 0)
       live_above += 1
     }
   }
@@ -51,6 +90,11 @@ pub fn Outlook.of(state: Desk) -> Outlook {
 }
 
 fn obstacles(best: Choice, earlier: Rivals) -> List<Obstacle> {
+  claim result.has(:review) == (best.status is :unreviewed)
+  claim result.has(:review_delayed) == (best.status is :delayed)
+  claim result.has(:earlier_choice) == earlier.is_a_best_choice
+  claim result.has(:earlier_fallback) == (earlier.count > 0 and not earlier.is_a_best_choice)
+
   var found = List<Obstacle>()
   if best.needs_review() {
     found.push(if best.status is :delayed { :review_delayed } else { :review })
@@ -64,12 +108,64 @@ fn obstacles(best: Choice, earlier: Rivals) -> List<Obstacle> {
 }
 
 // An applicant who lists two spellings of a name is one rival, and not their own.
-fn Rivals.add(edit self, position: Size, is_best: Bool = false) {
+fn Rivals.add(edit self, position: Size, is_their_best: Bool = false) {
   if @last != position { @count += 1 }
   @last = position
-  if is_best { @is_a_best_choice = true }
+  if is_their_best { @is_a_best_choice = true }
 }
 
 fn Rivals.count_before(self, position: Size) -> Int {
   if @last == position { @count - 1 } else { @count }
+}
+
+// The terms that the claims use. They call none of the code above.
+
+// This is README.md's table of obstacles.
+pub spec fn is_true_wait(line: [Application], position: Int, wait: Wait) -> Bool {
+  choices = line.get(position)?.choices else return false
+  best = choices.get(wait.rank) else return false
+  is_best(line, position, choices, wait.rank)
+    and wait.obstacles.has(:review) == (best.status is :unreviewed)
+    and wait.obstacles.has(:review_delayed) == (best.status is :delayed)
+    and wait.obstacles.has(:earlier_choice) == is_best_before(line, position, best.key)
+    and wait.obstacles.has(:earlier_fallback)
+      == (is_wanted_before(line, position, best.key)
+        and not is_best_before(line, position, best.key))
+}
+
+// Whether this key is that of an earlier applicant's best remaining choice.
+spec fn is_best_before(line: [Application], position: Int, key: Str) -> Bool {
+  any earlier, other in line {
+    earlier < position and other.outcome is :open and any rank, choice in other.choices {
+      is_best(line, earlier, other.choices, rank) and choice.key == key
+    }
+  }
+}
+
+spec fn is_live_before(line: [Application], position: Int, key: Str) -> Bool {
+  any earlier, other in line {
+    earlier < position
+      and other.outcome is :open
+      and any choice in other.choices { not is_lost(line, earlier, choice) and choice.key == key }
+  }
+}
+
+pub spec fn are_true_up_to(end: Int, line: [Application], waits: Map<Size, Wait>) -> Bool {
+  (every position, wait in waits {
+    position < end
+      and position < line.size
+      and line[position].outcome is :open
+      and is_true_wait(line, position, wait)
+  })
+    and every position, application in line {
+      if position < end and application.outcome is :open { waits.has(position) }
+    }
+}
+
+spec fn has_rival(rivals: Map<Str, Rivals>, key: Str) -> Bool {
+  rivals.get(key) is some(found) and found.count > 0
+}
+
+spec fn has_best_rival(rivals: Map<Str, Rivals>, key: Str) -> Bool {
+  rivals.get(key) is some(found) and found.is_a_best_choice
 }
