@@ -29,10 +29,21 @@ pub fn Outlook.of(state: Desk) -> Outlook {
   // Each open application, and no other, is given its best remaining choice and its true obstacles.
   claim are_true_up_to(state.applications.size, state.applications, result.waits)
 
+  // The reviews are just those that could still matter.
+  claim every id: ChoiceId {
+    result.reviews.has(id) == could_matter(state.applications, id)
+  }
+
+  // Nobody is told to wait for nothing, and applicants never just wait for one another.
+  claim every _, wait in result.waits { not wait.obstacles.is_empty() }
+  claim result.reviews.is_empty()
+    == every application in state.applications { application.outcome is not :open }
+
   spec line = state.applications
   var waits = Map<Size, Wait>(), reviews = List<(Int, ChoiceId)>(), rivals = Map<Str, Rivals>()
   for position, application in state.applications {
     invariant are_true_up_to(position, line, waits)
+    invariant are_listed_up_to(position, 0, line, reviews)
     invariant every key: Str {
       has_rival(rivals, key) == is_live_before(line, position, key)
     }
@@ -45,6 +56,7 @@ pub fn Outlook.of(state: Desk) -> Outlook {
     var live_above = 0
     for rank, choice in application.choices {
       invariant live_above >= 0
+      invariant are_listed_up_to(position, rank, line, reviews)
       invariant (live_above == 0)
         == every higher in 0..rank { is_lost(line, position, application.choices[higher]) }
       invariant are_true_up_to(if live_above == 0 { position } else { position + 1 }, line, waits)
@@ -83,6 +95,8 @@ pub fn Outlook.of(state: Desk) -> Outlook {
       live_above += 1
     }
   }
+
+  proof first_in_line_needs_a_review(line)
 
   // Ties stay in arrival order, so the first applicant in line is never starved.
   reviews.sort_by_int(((doubts, _)) => doubts)
@@ -162,10 +176,46 @@ pub spec fn are_true_up_to(end: Int, line: [Application], waits: Map<Size, Wait>
     }
 }
 
+pub spec fn could_matter(line: [Application], id: ChoiceId) -> Bool {
+  application = line.get(id.position) else return false
+  choice = application.choices.get(id.rank) else return false
+  application.outcome is :open
+    and choice.status is :unreviewed | :delayed
+    and not is_lost(line, id.position, choice)
+}
+
+spec fn are_listed_up_to(
+  position: Int,
+  rank: Int,
+  line: [Application],
+  reviews: [(Int, ChoiceId)],
+) -> Bool {
+  every id: ChoiceId {
+    (any review in reviews { review.1 == id })
+      == (could_matter(line, id)
+        and (id.position < position or (id.position == position and id.rank < rank)))
+  }
+}
+
 spec fn has_rival(rivals: Map<Str, Rivals>, key: Str) -> Bool {
   rivals.get(key) is some(found) and found.count > 0
 }
 
 spec fn has_best_rival(rivals: Map<Str, Rivals>, key: Str) -> Bool {
   rivals.get(key) is some(found) and found.is_a_best_choice
+}
+
+// Nobody is ahead of the first open application, so only a review can be holding it up.
+proof fn first_in_line_needs_a_review(line: [Application]) {
+  require is_settled(line), line.size <= 1 << 48
+  claim if any application in line { application.outcome is :open } {
+    any id: ChoiceId { could_matter(line, id) }
+  }
+
+  if line.find_where(application => application.outcome is :open) is some(position) {
+    choices = line[position].choices
+    if choices.find_where(choice => not is_lost(line, position, choice)) is some(rank) {
+      prove could_matter(line, ChoiceId { position, rank })
+    }
+  }
 }
