@@ -1,12 +1,15 @@
 // Turns requests and verdicts into changes at the desk, and those into notices. The clerk works in
 // rounds: it takes in whatever has happened, and then settles the desk once.
 import json
-import ./desk { Application, Choice, Desk, Outcome, Status, carries_on, only_marks, only_withdraws }
+import ./desk {
+  Application, Choice, Desk, Outcome, Status, carries_on, is_settled, is_taken_before, only_decides,
+  only_marks, only_withdraws,
+}
 import ./messages {
   Applicant, Awarded, Form, Notice, PassedOver, Rejected, Request, Unsuccessful, Waiting,
 }
 import ./names { Matcher }
-import ./outlook { ChoiceId, Outlook, Wait }
+import ./outlook { ChoiceId, Outlook, Wait, are_true_up_to, could_matter, is_true_wait }
 
 pub type Verdict = approved | refused(reason: Text) | no_answer
 
@@ -91,16 +94,57 @@ pub fn Clerk.hear(edit self, id: ChoiceId, verdict: Verdict) {
 }
 
 pub fn Clerk.finish_round(edit self) -> Round {
+  claim only_decides(old @state.applications, @state.applications)
+  claim is_settled(@state.applications)
+  claim every id: ChoiceId {
+    result.reviews.has(id) == could_matter(@state.applications, id)
+  }
+
+  // Every notice is true.
+  claim every notice in result.notices {
+    notice is :rejected(_)
+      or any at, _ in @state.applications { is_true(notice, @state.applications, at) }
+  }
+
+  // Whoever sent a request, has been decided or has a new wait gets one.
+  claim are_true_up_to(@state.applications.size, @state.applications, @told)
+  claim every at, was in old @state.applications {
+    if (old @due).has(at)
+        or @state.applications[at].outcome != was.outcome
+        or (@told.has(at) and @told.get(at) != (old @told).get(at)) {
+      any notice in result.notices { is_true(notice, @state.applications, at) }
+    }
+  }
+
   changes = Changes { events: replace(edit @events, []), decisions: @settle() }
   for decision in changes.decisions { @due.add(decision.position) }
+  prove every at, was in old @state.applications {
+    if (old @due).has(at) or @state.applications[at].outcome != was.outcome { @due.has(at) }
+  }
+
   Outlook { waits, reviews } = Outlook.of(@state)
   for position, wait in waits {
     if @told.get(position) != wait { @due.add(position) }
   }
 
+  prove every at, wait in waits { @told.get(at) == wait or @due.has(at) }
+  prove every at, was in old @state.applications {
+    if (old @due).has(at) or @state.applications[at].outcome != was.outcome { @due.has(at) }
+  }
+
   @told = waits
   var notices = replace(edit @rejected, []).map(rejected => Notice.rejected(rejected))
-  for position in replace(edit @due, Set()).keys().sorted() { notices.push(@notice(position)) }
+  spec was_due = @due
+  due = replace(edit @due, Set()).keys().sorted()
+  prove every position in was_due { due.has(position) }
+  for done, position in due {
+    invariant every earlier in due[..done] {
+      any notice in notices { is_true(notice, @state.applications, earlier) }
+    }
+
+    notices.push(@notice(position))
+  }
+
   Round { changes, notices, reviews }
 }
 
@@ -141,6 +185,10 @@ pub fn Clerk.repeat_notices(edit self, changes: Changes) {
 }
 
 fn Clerk.settle(edit self) -> List<Decision> {
+  claim only_decides(old @state.applications, @state.applications)
+  claim is_settled(@state.applications)
+  claim lists_decisions(result, old @state.applications, @state.applications)
+
   @state.settle()
     .map(position => Decision { position, outcome: @state.applications[position].outcome })
 }
@@ -152,6 +200,10 @@ fn Clerk.carry_out(edit self, request: Request) {
     is_carried_out(request, old @state.applications, @state.applications)
   } else {
     @state.applications == old @state.applications and @events == old @events
+  }
+
+  claim if succeeds {
+    @positions.get(request.id()) is some(position) and @due.has(position)
   }
 
   is_change = match request {
@@ -243,6 +295,9 @@ fn check_open(application: Application) {
 }
 
 fn Clerk.notice(self, position: Size) -> Notice {
+  proved require are_true_up_to(@state.applications.size, @state.applications, @told)
+  claim is_true(result, @state.applications, position)
+
   Application { id, choices, outcome } = @state.applications[position]
   match outcome {
     :open => {
@@ -353,6 +408,55 @@ spec fn has_verdict(history: [Changes], position: Int, rank: Int, status: Status
         and id.position == position
         and id.rank == rank
         and means(verdict) == status
+    }
+  }
+}
+
+// The notice gives the standing of the application at this position, and has only its own names.
+spec fn is_true(notice: Notice, line: [Application], position: Int) -> Bool {
+  Application { id, choices, outcome } = line.get(position) else return false
+  match notice {
+    :waiting(told) => told.id == id and outcome is :open and any rank, choice in choices {
+      told.name == choice.name
+        and is_true_wait(line, position, Wait { rank, obstacles: told.obstacles })
+        and explains(told.passed_over, choices[..rank], line, position)
+    }
+    :awarded(told) => told.id == id
+      and outcome is :awarded(rank)
+      and rank < choices.size
+      and told.name == choices[rank].name
+      and explains(told.passed_over, choices[..rank], line, position)
+    :unsuccessful(told) => told.id == id
+      and outcome is :unsuccessful
+      and explains(told.passed_over, choices, line, position)
+    :withdrawn(told) => told.id == id and outcome is :withdrawn
+    :rejected(_) => false
+  }
+}
+
+spec fn explains(
+  losses: [PassedOver],
+  choices: [Choice],
+  line: [Application],
+  position: Int,
+) -> Bool {
+  losses.size == choices.size and every rank, choice in choices {
+    losses[rank].name == choice.name and match losses[rank].why {
+      :refused => choice.status is :refused(reason) and (losses[rank].reason else "") == reason
+      :withdrawn => choice.status is :withdrawn
+      :taken => is_taken_before(line, position, choice.key)
+    }
+  }
+}
+
+spec fn lists_decisions(
+  decisions: [Decision],
+  before: [Application],
+  after: [Application],
+) -> Bool {
+  after.size == before.size and every at, was in before {
+    (after[at].outcome != was.outcome) == any decision in decisions {
+      decision.position == at and decision.outcome == after[at].outcome
     }
   }
 }
