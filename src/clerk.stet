@@ -82,6 +82,9 @@ pub fn Clerk.hear(edit self, id: ChoiceId, verdict: Verdict) {
     @state.applications == old @state.applications
   }
 
+  claim @events == old @events + [Event.verdict(id, verdict)]
+    or (@events == old @events and @state.applications == old @state.applications)
+
   application = @state.applications[id.position]
   if application.outcome is not :open or not application.choices[id.rank].needs_review() { return }
   if verdict is :no_answer and application.choices[id.rank].status is :delayed { return }
@@ -99,6 +102,13 @@ pub fn Clerk.finish_round(edit self) -> Round {
   claim every id: ChoiceId {
     result.reviews.has(id) == could_matter(@state.applications, id)
   }
+
+  claim result.reviews.is_empty()
+    == every application in @state.applications { application.outcome is not :open }
+
+  // All that has changed is handed over to be saved.
+  claim result.changes.events == old @events and @events.is_empty()
+  claim lists_decisions(result.changes.decisions, old @state.applications, @state.applications)
 
   // Every notice is true.
   claim every notice in result.notices {
@@ -152,6 +162,11 @@ pub fn Clerk.finish_round(edit self) -> Round {
 // desk is only settled at the end, which decides the same, and keeps a long history quick.
 pub fn Clerk.catch_up(edit self, history: [Changes]) -> Bool {
   claim verdicts_come_from(history, old @state.applications, @state.applications)
+
+  // No saved decision is changed or forgotten.
+  claim if result {
+    every changes in history { are_in_force(changes.decisions, @state.applications) }
+  }
 
   for changes in history {
     invariant verdicts_come_from(history, old @state.applications, @state.applications)
@@ -454,9 +469,13 @@ spec fn lists_decisions(
   before: [Application],
   after: [Application],
 ) -> Bool {
-  after.size == before.size and every at, was in before {
+  after.size == before.size and are_in_force(decisions, after) and every at, was in before {
     (after[at].outcome != was.outcome) == any decision in decisions {
       decision.position == at and decision.outcome == after[at].outcome
     }
   }
+}
+
+spec fn are_in_force(decisions: [Decision], line: [Application]) -> Bool {
+  every decision in decisions { line.get(decision.position)?.outcome == decision.outcome }
 }

@@ -51,6 +51,12 @@ pub fn Journal.open(folder: Path, rules: Rules, edit clerk: Clerk) -> Journal {
 }
 
 pub fn Journal.save(edit self, changes: Changes) {
+  claim if succeeds and changes != Changes {} {
+    any wal.BlockingLog.append(_, record) returned _ {
+      record == json.encode(Entry.changes(changes)).bytes
+    }
+  }
+
   if changes != Changes {} { @append(:changes(changes)) }
 }
 

@@ -28,6 +28,25 @@ pub fn run(take clerk: Clerk, take journal: Journal, take options: reviews.Optio
     last Reviews.collect returned verdicts and verdicts.has((id, verdict))
   }
 
+  // Nobody is told anything until it has been saved.
+  claim before announce(notices) {
+    last Clerk.finish_round returned round
+      and notices == round.notices
+      and last Journal.save(_, changes) returned _
+      and changes == round.changes
+  }
+
+  // A restart repeats only the last round's notices, so the earlier ones have to have been sent.
+  claim before Journal.save(_, _) {
+    announce.calls.size == Journal.save.calls.size and announce never failed
+  }
+
+  claim before Journal.mark_all_sent(_) {
+    announce.calls.size == Journal.save.calls.size and announce never failed
+  }
+
+  claim never uses Stdout except [announce]
+
   var worker = Worker { clerk, journal, reviews: Reviews(options) }
   ending = worker.work() catch e {
     worker.reviews.stop_all()
@@ -39,6 +58,12 @@ pub fn run(take clerk: Clerk, take journal: Journal, take options: reviews.Optio
 }
 
 fn Worker.work(edit self) -> Ending {
+  // It reports that everyone is decided only if they are.
+  claim if succeeds {
+    (result is :all_decided)
+      == every application in @clerk.state.applications { application.outcome is not :open }
+  }
+
   loop {
     round = @clerk.finish_round()
     @journal.save(round.changes)
@@ -88,6 +113,8 @@ fn Worker.read_lines(edit self, take bytes: List<u8>) {
 }
 
 fn announce(notices: [Notice]) {
+  claim if succeeds and not notices.is_empty() { io.write_stdout returned _ }
+
   if notices.is_empty() { return }
   io.write_stdout(notices.map(notice => json.encode(notice) + "\n").join(""))
 }
