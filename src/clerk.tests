@@ -1,3 +1,7 @@
+import random { Rng }
+import ./messages { OneName }
+import ./plain_clerk { PlainClerk, all_names }
+
 const rules = names.Rules { same_spellings: [["u", "oo", "ou"]], ignored_words: ["llc"] }
 
 fn Clerk.news(edit self) -> List<Text> {
@@ -139,4 +143,72 @@ test "a history that would now end differently is refused" {
   clerk.hear(ChoiceId { position: 1, rank: 0 }, :approved)
   var stricter = Clerk(Matcher(rules))
   expect not stricter.catch_up([clerk.finish_round().changes])
+}
+
+fn draw_request(edit rng: Rng, sent: [Request]) -> Request {
+  id = "{rng.below(8)}"
+  names = List.filled_by(1 + rng.below(3), _ => all_names[rng.below(all_names.size)])
+  match rng.below(12) {
+    0 => :withdraw(Applicant { id })
+    1 => :status(Applicant { id })
+    2 | 3 => rng.choice(sent) else :status(Applicant { id })
+    4..=7 => :withdraw_name(OneName { id, name: names[0] })
+    else => :apply(Form { id, names })
+  }
+}
+
+fn draw_verdict(edit rng: Rng) -> Verdict {
+  match rng.below(4) {
+    0 => :refused("rule {rng.below(9)}")
+    1 => :no_answer
+    else => :approved
+  }
+}
+
+test "drawn rounds get a plain clerk's notices, with restarts in between" (seed: u64) {
+  var rng = random.new(seed), clerk = Clerk(Matcher(rules)), plain = PlainClerk()
+  var history = List<Changes>(), sent = List<Request>(), under_way = List<ChoiceId>()
+  for _ in 0..25 {
+    var rejected = List<(Int, Text?)>()
+    for number in 0..rng.below(5) {
+      if rng.below(2) == 0 and rng.choice(under_way) is some(id) {
+        verdict = draw_verdict(edit rng)
+        clerk.hear(id, verdict)
+        plain.hear(id, verdict)
+      } else {
+        request = draw_request(edit rng, sent)
+        clerk.read_line(number, json.encode(request))
+        if not plain.accepts(request) { rejected.push((number, request.id())) }
+        sent.push(request)
+      }
+    }
+
+    round = clerk.finish_round()
+    expect round.notices.filter(notice => notice is not :rejected(_)) == plain.finish_round()
+    expect rejected == round.notices.filter_map(notice => {
+      if notice is :rejected(found) { (found.line, found.id) } else { none }
+    })
+
+    history.push(round.changes)
+    under_way = round.reviews
+    if rng.below(5) == 0 {
+      clerk = Clerk(Matcher(rules))
+      expect clerk.catch_up(history)
+      waiting = plain.standings.filter(standing => standing is :waiting(_))
+      expect clerk.finish_round()
+        == Round { changes: Changes {}, notices: waiting, reviews: under_way }
+    }
+  }
+}
+
+test "a withdrawal wins over an approval that arrives with it" {
+  var clerk = with_amal_and_badr()
+  clerk.hear(ChoiceId { position: 0, rank: 0 }, :approved)
+  news = clerk.ask(`{"type":"withdraw_name","id":"amal","name":"Falcon"}`)
+  expect news[0].starts_with(`{"type":"waiting","id":"amal","name":"Noor"`)
+}
+
+test "a blank line gets no answer" {
+  var clerk = Clerk(Matcher(rules))
+  expect clerk.ask(each("", " \t", "\r")).is_empty()
 }
