@@ -2,7 +2,8 @@
 import random
 import tasks
 import server/scenarios {
-  CommandResult, HostProcess, main_host, run_command, start_command, wait, write_file,
+  CommandResult, HostProcess, becomes_true, main_host, power_loss, run_command, start_command, wait,
+  write_file,
 }
 import server/wal
 import ./messages { Form, Notice, Request }
@@ -122,6 +123,28 @@ test "a review that keeps failing holds its name, and ends a finished input with
   })
 }
 
+test "as many reviews run at once as --reviews says" with scenarios {
+  with_tool(() => {
+    (option, at_once) = each(("", 4), (" --reviews 1", 1), (" --reviews 5", 5))
+    worker = start_command(command + option)
+    for number in 0..6 { worker.type_text(apply("{number} 10", ["Pearl {number}"])) }
+    wait(15s)
+    expect decisions(worker.stdout()).size == at_once
+  })
+}
+
+test "a review is given as long as --timeout says" with scenarios {
+  with_tool(() => {
+    (option, limit) = each(("", 10m), (" --timeout 30s", 30s))
+    worker = start_command(command + option)
+    worker.type_text(apply("a 9999", ["Noor"]))
+    wait(limit - 5s)
+    expect not worker.stdout().contains("review_delayed")
+    wait(10s)
+    expect worker.stdout().contains("review_delayed") and decisions(worker.stdout()).is_empty()
+  })
+}
+
 test "a wrong line is rejected by its number, and the rest go on" with scenarios {
   with_tool(() => {
     ran = run_command(command, input: "\nnonsense\n" + apply("a", ["Noor"]))
@@ -178,6 +201,22 @@ test "a desk keeps its rules, and has one worker at a time" with scenarios {
       exit_code: 2,
       stderr: "name-awards: this desk was started under other rules\n",
     }
+  })
+}
+
+test "a change to any one rule is refused" with scenarios {
+  with_tool(() => {
+    expect run_command(command).exit_code == 0
+    write_file(
+      "rules",
+      each(
+        rules_file.replace(`, "ou"`, ""),
+        rules_file.replace("llc", "fze"),
+        rules_file.replace("}", `, "same_words": [["intl", "international"]]}`),
+        rules_file.replace("}", `, "compare": "letters"}`),
+      ),
+    )
+    expect run_command(command).stderr == "name-awards: this desk was started under other rules\n"
   })
 }
 
@@ -287,5 +326,46 @@ test "whatever fails, each saved application hears its decision without asking" 
     heard = first.stdout + run_command(command).stdout
     if heard.is_empty() { return }  // Nothing was saved, and nobody was told that it had been.
     expect Set.of(decisions(heard)) == Set.of(["a 3=Noor", "b 1=Oasis", "c 2="])
+  })
+}
+
+test "whatever fails on a desk that was once closed cleanly, no decision goes untold"
+    with scenarios {
+  with_tool(() => {
+    expect decisions(run_command(command, input: apply("a", ["Noor"])).stdout) == ["a=Noor"]
+    first = simulate(() => run_command(command, input: apply("b", ["Nour", "Oasis"])))
+    heard = first.stdout + run_command(command).stdout
+    is_saved = run_command(command, input: `{"type":"status","id":"b"}`).stdout.contains("awarded")
+    expect Set.of(decisions(heard)).keys() == if is_saved { ["b=Oasis"] } else { [] }
+    expect is_saved or heard.is_empty()
+  })
+}
+
+test "run after run can be cut short, and the awards are still those of arrival order" (seed: u64)
+    with scenarios {
+  var rng = random.new(seed), taken = Set<Str>(), expected = Set<Text>(), heard = ""
+  with_tool(() => {
+    for run in 0..4 {
+      worker = start_command("{command} --reviews {1 + rng.below(4)}")
+      for number in 0..=rng.below(2) {
+        id = "{run}.{number} {1 + rng.below(5)}"
+        choices = Set.of(List.filled_by(2, _ => Name.all[rng.below(Name.all.size)])).keys()
+        worker.type_text(apply(id, choices.map(name => copy name.text)))
+        won = choices.first_where(name => name != :royal and not taken.has(name.root))
+        if won is some(name) { taken.add(name.root) }
+        expected.add("{id}={won?.text else ""}")
+
+        // Once it has had a notice, an application is never sent again.
+        expect becomes_true(1s, () => worker.stdout().contains(json.quote(id)))
+      }
+
+      wait(Duration.from_ms(rng.below(6000)))
+      if rng.below(2) == 0 { worker.signal(:kill) } else { power_loss() }
+      wait(1s)
+      heard.add(worker.stdout())
+    }
+
+    last = run_command(command)
+    expect last.exit_code == 0 and Set.of(decisions(heard + last.stdout)) == expected
   })
 }

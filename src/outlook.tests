@@ -91,3 +91,25 @@ test "everyone who waits has a true obstacle, and a review is under way for some
     }
   }
 }
+
+// How many things must fall through before a review is needed, as NOTES.md counts them.
+fn doubts(state: Desk, id: ChoiceId) -> Int {
+  key = state.applications[id.position].choices[id.rank].key
+  var count = receivable(state, id.position).count(rank => rank < id.rank)
+  for earlier in 0..id.position {
+    choices = state.applications[earlier].choices
+    if receivable(state, earlier).any(rank => choices[rank].key == key) { count += 1 }
+  }
+
+  count
+}
+
+test "reviews go by how much must fall through first, and then by arrival" (steps: List<Step>) {
+  var state = desk_with(["a b a", "b c", "c a d"])
+  for step in steps {
+    _ = take_step(edit state, step)
+    _ = state.settle()
+    order = Outlook.of(state).reviews.map(id => (doubts(state, id), id.position, id.rank))
+    expect order.is_sorted()
+  }
+}

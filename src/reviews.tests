@@ -56,6 +56,40 @@ test "a reviewer that fails, rambles or hangs gives no verdict, and is asked aga
   expect reviews.next_verdicts() == [:refused("")]
 }
 
+test "an answer may come in pieces, and what goes to standard error is no part of it" {
+  Exec.register("review", Script {
+    steps: [:read_to_end, :stdout("refused: not "), :stderr("hm"), :sleep(1s), :stdout("approved")],
+  })
+
+  var reviews = wanting(1, at_once: 1)
+  expect reviews.next_verdicts() == [:refused("not approved")]
+}
+
+test "an answer may be 64 KB long, and no more" {
+  (size, verdict) = each((65_536, Verdict.approved), (65_537, Verdict.no_answer))
+  Exec.register("review", answers("approved".pad_end(size)))
+  var reviews = wanting(1, at_once: 1)
+  expect reviews.next_verdicts() == [verdict]
+}
+
+test "a start that fails for a passing reason is tried again" {
+  Exec.register("review", answers("approved"))
+  Exec.spawn.answer_next(:failed(:busy))
+  var reviews = wanting(1, at_once: 1)
+  expect reviews.next_verdicts() == [:no_answer]
+  expect reviews.next_verdicts() == [:approved]
+}
+
+test "the delay before a retry doubles from 1 s up to 5 minutes" {
+  Exec.register("review", Script { ..answers("", after: 0s), code: 1 })
+  var reviews = wanting(1, at_once: 1)
+  for seconds in [0, 1, 2, 4, 8, 16, 32, 64, 128, 256, 300, 300] {
+    began = Clock.monotonic()
+    expect reviews.next_verdicts() == [:no_answer]
+    expect (Clock.monotonic() - began).seconds() == seconds
+  }
+}
+
 test "retries slow down, and a stuck review goes behind the others" {
   Exec.register("review", Script { ..answers("", after: 0s), code: 1 })
   var reviews = wanting(1, at_once: 1)
@@ -69,6 +103,7 @@ test "retries slow down, and a stuck review goes behind the others" {
   expect 15s <= Clock.monotonic() - began < 16s and reviews.are_done_or_stuck()
   _ = tasks.sleep(1h)
   reviews.want([first_choice(0), first_choice(1)])
+  expect not reviews.are_done_or_stuck()
   _ = reviews.next_verdicts()
   expect Exec.stdin_of(5) == "b\n1\n"
 }

@@ -79,3 +79,9 @@ echo '{"type":"apply","id":"late","names":["Creek"]}' > more
 "$PROGRAM" --desk desk --rules rules.json --reviewer ./missing < more > notices 2> errors || status=$?
 test $status = 2
 grep -qF "the reviewer won't start" errors
+
+# Input that can't be read isn't taken for input that has ended.
+status=0
+"$PROGRAM" --desk other --rules rules.json --reviewer ./review < . 2> errors || status=$?
+test $status = 1
+grep -qF "the input can't be read" errors
