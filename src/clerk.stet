@@ -59,10 +59,10 @@ pub type Clerk {
 pub fn Clerk.new(take matcher: Matcher) -> Clerk { Clerk { matcher } }
 
 pub fn Clerk.read_line(edit self, number: Int, line: [u8]) {
-  claim if json.decode_strict<Request>(line) returns request {
-    @state.applications == old @state.applications
-      or is_carried_out(request, old @state.applications, @state.applications)
-  }
+  // A line does what it asks, or nothing.
+  claim @state.applications == old @state.applications
+    or (json.decode_strict<Request>(line) returns request
+      and is_carried_out(request, old @state.applications, @state.applications))
 
   if line.trim().is_empty() { return }
   request = json.decode_strict<Request>(line) catch e {

@@ -145,6 +145,15 @@ test "a review is given as long as --timeout says" with scenarios {
   })
 }
 
+test "everyone in a large round gets a notice" with scenarios {
+  with_tool(() => {
+    worker = start_command(command)
+    worker.type_text(List.filled_by(300, number => apply("{number} 500", ["Noor"])).join(""))
+    wait(10s)
+    expect worker.stdout().lines().size == 300
+  })
+}
+
 test "a wrong line is rejected by its number, and the rest go on" with scenarios {
   with_tool(() => {
     ran = run_command(command, input: "\nnonsense\n" + apply("a", ["Noor"]))
