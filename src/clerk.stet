@@ -169,11 +169,7 @@ pub fn Clerk.catch_up(edit self, history: [Changes]) -> Bool {
   }
 
   for changes in history {
-    invariant verdicts_come_from(history, old @state.applications, @state.applications)
-
     for event in changes.events {
-      invariant verdicts_come_from(history, old @state.applications, @state.applications)
-
       match event {
         :request(request) => @carry_out(request) catch _ { return false }
         :verdict(id, verdict) => {

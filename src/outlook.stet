@@ -42,12 +42,16 @@ pub fn Outlook.of(state: Desk) -> Outlook {
   spec line = state.applications
   var waits = Map<Size, Wait>(), reviews = List<(Int, ChoiceId)>(), rivals = Map<Str, Rivals>()
   for position, application in state.applications {
+    // The applications passed so far have their waits and reviews.
     invariant are_true_up_to(position, line, waits)
     invariant are_listed_up_to(position, 0, line, reviews)
+
+    // `rivals` knows which keys they could still receive.
     invariant every key: Str {
       has_rival(rivals, key) == is_live_before(line, position, key)
     }
 
+    // It also knows which of those are someone's best choice.
     invariant every key: Str {
       has_best_rival(rivals, key) == is_best_before(line, position, key)
     }
