@@ -33,6 +33,11 @@ test "spellings in a group are the same, and the longest is matched first" {
   expect not clash(dubai, "Noor", "Nar")
 }
 
+test "an accent that's typed for an apostrophe can be left out like one" {
+  rules = Rules { same_spellings: [["", "'", "´"]], ignored_words: ["llc"] }
+  expect clash(rules, "Said", each("Sa´id", "Said LLC"))
+}
+
 test "groups of spellings that overlap work together, in either order" {
   var groups: List<List<Text>> = [["ks", "x"], ["k", "q"], ["c", "K"]]
   if each(false, true) { groups.reverse() }
