@@ -235,6 +235,18 @@ test "all punctuation separates words" {
   expect exceptions(chars_with("Punctuation") + chars_with("White_Space"), _ => " ") == []
 }
 
+test "a rule that leaves out a punctuation mark or a symbol leaves out just that" {
+  no_rules = Matcher(Rules {})
+  signs = (chars_with("Punctuation") + chars_with("Symbol")).filter(
+    char => no_rules.key("{char}") is none
+  )  // Those such as ㎏ are letters in another form.
+  wrong = signs.filter(char => {
+    Matcher(Rules { same_spellings: [["", "{char}"]] }).key("Sa{char}id 24") != "said 24"
+  })
+
+  expect not signs.is_empty() and wrong.map(char => Int(char).hex(4)) == []
+}
+
 test "no letter is lost, and no mark of a script that writes its vowels with them" {
   matcher = Matcher(Rules {})
   for script in ["Latin", "Arabic", "Cyrillic", "Devanagari", "Malayalam", "Thai", "Hiragana"] {
