@@ -115,18 +115,32 @@ fn Matcher.respell(self, text: Str) -> List<Char> {
 fn fold(text: Str) -> List<Char> {
   // These have to go before the rest is decomposed. An invisible character would keep the marks
   // around it out of order, and a lone vowel sign would leave a space.
-  var visible = ""
+  var folded = List<Char>(), visible = ""
   for char in text.chars {
     if unicode.is_default_ignorable(char) or is_lone_vowel_sign(char) { continue }
-    visible.push_char(char)
+    if is_lone_accent(char) {
+      folded += decompose(replace(edit visible, "")) + [char]
+    } else {
+      visible.push_char(char)
+    }
   }
 
-  var folded = List<Char>()
-  for char in unicode.nfkd(unicode.fold_full(unicode.nfkd(visible))).chars {
-    if not is_accent(char) { folded.push(plain_form(char)) }
+  folded + decompose(visible)
+}
+
+fn decompose(text: Str) -> List<Char> {
+  var chars = List<Char>()
+  for char in unicode.nfkd(unicode.fold_full(unicode.nfkd(text))).chars {
+    if not is_accent(char) { chars.push(plain_form(char)) }
   }
 
-  folded
+  chars
+}
+
+// One such as ´ is kept as punctuation. Unicode takes it for an accent on a space, so a rule that
+// listed it would be about spaces.
+fn is_lone_accent(char: Char) -> Bool {
+  unicode.is_punctuation_or_symbol(char) and decompose("{char}") == [' ']
 }
 
 fn plain_form(char: Char) -> Char {
