@@ -38,6 +38,18 @@ test "an accent that's typed for an apostrophe can be left out like one" {
   expect clash(rules, "Said", each("Sa´id", "Said LLC"))
 }
 
+test "a space in a spelling matches any gap between words" {
+  rules = Rules { same_spellings: [[" and ", "&"], ["abdul", "abd al"], ["bnb", "b and b"]] }
+  expect clash(rules, "Abd al Rahman", each("Abd-al Rahman", "Abd  al Rahman", "Abdul Rahman"))
+  expect clash(rules, "B and B", "B & B")
+}
+
+test "a space in a spelling matches either end of a name" {
+  rules = Rules { same_spellings: [["a ", "ah "], [" al ", " el "]], ignored_words: ["llc"] }
+  expect clash(rules, "Fatimah", each("Fatimah ", "Fatimah LLC", "Fatima"))
+  expect clash(rules, "El Noor", each(" El Noor", "Al Noor"))
+}
+
 test "groups of spellings that overlap work together, in either order" {
   var groups: List<List<Text>> = [["ks", "x"], ["k", "q"], ["c", "K"]]
   if each(false, true) { groups.reverse() }
