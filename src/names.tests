@@ -105,12 +105,14 @@ fn draw_letters(edit rng: Rng) -> Text {
 
 fn draw_gap(edit rng: Rng) -> Text { gaps[rng.below(gaps.size)] }
 
-// Most entries are one word. The rest are a phrase, some punctuation or nothing.
+// Most entries are one word. The rest are a phrase, a word beside a gap, just a gap, or nothing.
 fn draw_entry(edit rng: Rng, odd_one_in: Int) -> Text {
   if rng.below(odd_one_in) > 0 { return draw_letters(edit rng) }
-  match rng.below(6) {
+  match rng.below(8) {
     0 => ""
     1 => draw_gap(edit rng)
+    2 => draw_gap(edit rng) + draw_letters(edit rng)
+    3 => draw_letters(edit rng) + draw_gap(edit rng)
     else => draw_letters(edit rng) + draw_gap(edit rng) + draw_letters(edit rng)
   }
 }
@@ -163,11 +165,28 @@ test "whatever else the rules say, the entries of a group come out the same" (se
     rules = draw_rules(edit rng)
     if not plain_names.can_follow(rules) { continue }
     matcher = Matcher(rules)
-    for group in rules.same_spellings + rules.same_words {
+
+    // A spelling is put inside a word, since an earlier group may be about the ends of words.
+    spellings = rules.same_spellings.map(group => group.map(entry => "z{entry}z"))
+    for group in spellings + rules.same_words {
       expect group.all(entry => matcher.key(entry) == matcher.key(group[0]))
     }
 
     expect rules.ignored_words.all(entry => matcher.key(entry) is none)
+  }
+}
+
+test "whatever the rules say, only the punctuation that they list changes a key" (seed: u64) {
+  unlisted = [" ", "  ", ",", ", ", " / ", "\u{a0}", "—", "،", "´"]  // No drawn rule has these.
+  var rng = random.new(seed)
+  for _ in 0..20 {
+    rules = draw_rules(edit rng)
+    matcher = Matcher(rules) catch _ { continue }
+    name = draw_name(edit rng, rules)
+    gap = unlisted[rng.below(unlisted.size)]
+    for retyped in [name.replace(" ", gap), gap + name, name + gap] {
+      expect (rules, name, gap, matcher.key(name)) == (rules, name, gap, matcher.key(retyped))
+    }
   }
 }
 

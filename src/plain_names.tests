@@ -25,6 +25,7 @@ pub const letters = [
 
 pub const unseen = ["\u{200b}", "\u{ad}", "\u{300}", "\u{640}", "\u{64e}", "\u{670}"]
 pub const gaps = [" ", "-", "&", "'", ". "]
+const punctuation = ["-", "&", "'", "."]
 
 fn plain(text: Str) -> Text {
   var left: Text = text
@@ -43,16 +44,28 @@ fn replace_longest(text: Str, spellings: [Text], standard: Str) -> Text {
   }
 }
 
-fn respelled(text: Str, groups: [List<Text>]) -> Text {
-  last = groups.last() else return plain(text)
-  earlier = groups[..groups.size - 1]
-  spellings = last.map(entry => respelled(entry, earlier))
-  replace_longest(respelled(text, earlier), spellings, spellings.first() else "")
+fn with_plain_gaps(text: Str, rules: Rules) -> Text {
+  entries = rules.same_spellings.flat_map(group => group)
+  var spaced: Text = text
+  for mark in punctuation {
+    if not entries.any(entry => entry.contains(mark)) { spaced = spaced.replace(mark, " ") }
+  }
+
+  while spaced.contains("  ") { spaced = spaced.replace("  ", " ") }
+  spaced
+}
+
+// The text as the first `count` groups of `same_spellings` leave it.
+fn respelled(text: Str, rules: Rules, count: Int) -> Text {
+  if count == 0 { return with_plain_gaps(plain(text), rules) }
+  spellings = rules.same_spellings[count - 1].map(entry => respelled(entry, rules, count - 1))
+  before = respelled(text, rules, count - 1)
+  with_plain_gaps(replace_longest(before, spellings, spellings.first() else ""), rules)
 }
 
 fn spelled_words(text: Str, rules: Rules) -> List<Text> {
-  var spaced = respelled(text, rules.same_spellings)
-  for mark in ["-", "&", "'", "."] { spaced = spaced.replace(mark, " ") }
+  var spaced = respelled(" {text} ", rules, rules.same_spellings.size)
+  for mark in punctuation { spaced = spaced.replace(mark, " ") }
   spaced.words().map(word => copy word)
 }
 
@@ -88,7 +101,7 @@ fn bracketed(text: Str, rules: Rules) -> Text {
 pub fn can_follow(rules: Rules) -> Bool {
   for at, group in rules.same_spellings {
     for place, entry in group {
-      if place > 0 and respelled(entry, rules.same_spellings[..at]) == "" { return false }
+      if place > 0 and respelled(entry, rules, at) == "" { return false }
     }
   }
 
