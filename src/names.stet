@@ -28,6 +28,7 @@ pub fn BadRule.message(self) -> Text {
 // The rules, ready to use. They apply in the order of these fields, and each rule's own entries
 // have been through the steps before it, so that an entry covers all of its spellings.
 pub type Matcher {
+  listed: Set<Char>,  // The characters in `same_spellings`, which include any punctuation it needs.
   spellings: List<Replacement<Char>> = [],
   words: Map<Text, Text> = Map(),
   ignored: Replacement<Text> = Replacement { standard: [] },
@@ -35,7 +36,8 @@ pub type Matcher {
 }
 
 pub fn Matcher.new(rules: Rules) -> Matcher {
-  var matcher = Matcher { comparison: rules.compare }
+  spellings = rules.same_spellings.flat_map(group => group)
+  var matcher = Matcher { listed: Set.of(spellings.flat_map(fold)), comparison: rules.compare }
   for group in rules.same_spellings { matcher.add_spellings(group) }
   for group in rules.same_words { matcher.add_words(group) }
   for entry in rules.ignored_words {
@@ -93,7 +95,9 @@ fn Matcher.standard_words(self, text: Str) -> List<Text> {
 
 fn Matcher.spelled_words(self, text: Str) -> List<Text> {
   var words = List<Text>(), word = ""
-  for char in @respell(text) + [' '] {
+
+  // The spaces around the text let a spelling treat the first and last words like the others.
+  for char in @respell(" {text} ") + [' '] {
     if is_in_word(char) {
       word.push_char(char)
     } else if not word.is_empty() {
@@ -105,9 +109,23 @@ fn Matcher.spelled_words(self, text: Str) -> List<Text> {
 }
 
 fn Matcher.respell(self, text: Str) -> List<Char> {
-  var chars = fold(text)
-  for group in @spellings { chars = group.apply(chars) }
+  var chars = @with_plain_gaps(fold(text))
+  for group in @spellings { chars = @with_plain_gaps(group.apply(chars)) }
   chars
+}
+
+// Makes each gap between words one space, so that a space in a spelling matches however it's typed.
+fn Matcher.with_plain_gaps(self, chars: [Char]) -> List<Char> {
+  var plain = List<Char>()
+  for char in chars {
+    if is_in_word(char) or (char != ' ' and @listed.has(char)) {
+      plain.push(char)
+    } else if plain.last() != ' ' {
+      plain.push(' ')
+    }
+  }
+
+  plain
 }
 
 // Removes the differences that never count: case, accents, invisible characters, presentation
