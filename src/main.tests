@@ -350,6 +350,32 @@ test "whatever fails on a desk that was once closed cleanly, no decision goes un
   })
 }
 
+test "a start on a failed and full disk tells nobody what a power cut could undo" with scenarios {
+  with_tool(() => {
+    expect run_command(command).exit_code == 0
+
+    // The round is long enough to begin a new block of the disk, which a failed sync loses.
+    input = apply("a".repeat(5000), ["Noor"])
+    working_changes = each(0..16)
+    main_host().edit_disk(disk => {
+      disk.failing_changes = [working_changes] + List.filled(99, 0)
+    })
+
+    first = run_command(command, input: input)
+    main_host().edit_disk(disk => {
+      disk.failing_changes = []
+      disk.free_bytes = 0
+    })
+
+    heard = first.stdout + run_command(command).stdout
+    power_loss()
+    main_host().edit_disk(disk => { disk.free_bytes = 1 << 30 })
+    last = run_command(command, input: apply("b", ["Nour"]))
+    expect last.exit_code == 0
+    expect heard.is_empty() or decisions(last.stdout).has("b=")
+  })
+}
+
 test "run after run can be cut short, and the awards are still those of arrival order" (seed: u64)
     with scenarios {
   var rng = random.new(seed), taken = Set<Str>(), expected = Set<Text>(), heard = ""
