@@ -25,6 +25,9 @@ pub fn Journal.open(folder: Path, rules: Rules, edit clerk: Clerk) -> Journal {
   // No worker starts on a desk whose history hasn't been found to lead to its decisions.
   claim if succeeds { Clerk.catch_up returned true }
 
+  // Nor on one that a power cut could still take back, since the worker announces what it has read.
+  claim if succeeds { wal.BlockingLog.is_ok returned true }
+
   var saved_rules: Rules? = none, history = List<Changes>(), is_all_sent = true
   log = wal.open_blocking(folder, "journal", record => {
     entry = json.decode_saved<Entry>(record) catch _ { return false }
