@@ -29,5 +29,6 @@ SPEC.md is a brief, so these were decided without the owner.
 - A review is the more promising, the fewer things must fall through before it's needed: the applicant's own higher choices, and earlier applicants who could receive that name. Ties go by arrival. Spare slots go to long shots, and a running review is stopped only if it can no longer matter or takes too long.
 - A review with no verdict is retried after 1 s, doubling up to 5 minutes. After five failures in one run it goes behind all the others. An answer of over 64 KB is no verdict.
 - A reviewer that's missing or can't be run stops the worker when the first review is due.
+- After a crash, a start needs room on the disk for a copy of the desk's history. Without it, the worker exits with 1 and sends no notices.
 - One worker at a time can open a desk. A new worker tells everyone who is waiting where they stand.
 - Rules are refused if a word is in two groups of `same_words` that begin with different words, if an entry there isn't one word, or if an entry has nothing to match.

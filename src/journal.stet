@@ -18,6 +18,9 @@ pub data RulesChanged {}
 // The saved requests and verdicts don't lead to the saved decisions.
 pub data DoesNotReplay {}
 
+// After a crash, the log has to be copied before it can be relied on, and that failed.
+pub data NotSafeOnDisk {}
+
 pub type Journal { log: wal.BlockingLog }
 
 // Opens or creates the journal, keeps other workers out of it, and brings a new clerk up to date.
@@ -41,6 +44,7 @@ pub fn Journal.open(folder: Path, rules: Rules, edit clerk: Clerk) -> Journal {
     true
   })
 
+  if not log.is_ok() { fail NotSafeOnDisk {} }
   var journal = Journal { log }
   if saved_rules is none {
     journal.append(:rules(rules))

@@ -67,6 +67,7 @@ fn main() -> u8 {
       journal.RulesChanged(_) => report(bad_setup, "this desk was started under other rules")
       reviews.CannotRun(problem) => report(bad_setup, "the reviewer won't start: {problem.reason}")
       journal.DoesNotReplay(_) => report(failed, "the desk's history doesn't lead to its awards")
+      journal.NotSafeOnDisk(_) => report(failed, "the desk's disk is full or failing")
       else => report(failed, "{e}")
     }
   }
