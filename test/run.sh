@@ -74,11 +74,15 @@ printf '#!/bin/sh\necho approved\n' > review
 "$PROGRAM" --desk desk --rules rules.json --reviewer ./review < /dev/null > notices
 grep -qF '"awarded","id":"third","name":"Pearl"' notices
 
-status=0
+# However its path is wrong, a reviewer that can never start isn't taken for one that's slow.
 echo '{"type":"apply","id":"late","names":["Creek"]}' > more
-"$PROGRAM" --desk desk --rules rules.json --reviewer ./missing < more > notices 2> errors || status=$?
-test $status = 2
-grep -qF "the reviewer won't start" errors
+ln -s loop loop
+for reviewer in ./missing ./rules.json ./desk ./review/ ./review/run ./loop "./$(printf %0300d 0)"; do
+  status=0
+  "$PROGRAM" --desk desk --rules rules.json --reviewer "$reviewer" < more > notices 2> errors || status=$?
+  test $status = 2 || { echo "$reviewer: exited with $status"; exit 1; }
+  grep -qF "the reviewer won't start" errors
+done
 
 # Input that can't be read isn't taken for input that has ended.
 status=0
