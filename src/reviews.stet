@@ -132,7 +132,9 @@ fn Reviews.start(edit self, id: ChoiceId, state: Desk) {
   match started {
     :not_runnable | :failed(:denied) => fail CannotRun { reason: "it can't be run" }
     :failed(:missing) => fail CannotRun { reason: "it's missing" }
-    :started(_) | :failed(_) => {}  // Another failure may pass, so it's treated as no answer.
+    // A failure that may pass is treated as no answer.
+    :started(_) | :failed(:other | :canceled) => {}
+    :failed(cause) => if not cause.is_transient() { fail CannotRun { reason: "{cause}" } }
   }
 
   if not @commands.add(id, started, @options.time_limit, exec.StopOptions { grace }) {

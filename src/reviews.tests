@@ -74,7 +74,7 @@ test "an answer may be 64 KB long, and no more" {
 
 test "a start that fails for a passing reason is tried again" {
   Exec.register("review", answers("approved"))
-  Exec.spawn.answer_next(:failed(:busy))
+  Exec.spawn.answer_next(:failed(each(:busy, :full, :too_many, :other)))
   var reviews = wanting(1, at_once: 1)
   expect reviews.next_verdicts() == [:no_answer]
   expect reviews.next_verdicts() == [:approved]
