@@ -64,6 +64,11 @@ pub fn Clerk.read_line(edit self, number: Int, line: [u8]) {
     or (json.decode_strict<Request>(line) returns request
       and is_carried_out(request, old @state.applications, @state.applications))
 
+  // If it changes anything, it's kept to be saved.
+  claim (@events == old @events and @state.applications == old @state.applications)
+    or (json.decode_strict<Request>(line) returns request
+      and @events == old @events + [Event.request(request)])
+
   if line.trim().is_empty() { return }
   request = json.decode_strict<Request>(line) catch e {
     return @rejected.push(Rejected { line: number, id: none, reason: "not a request: {e}" })
@@ -212,6 +217,9 @@ fn Clerk.carry_out(edit self, request: Request) {
   } else {
     @state.applications == old @state.applications and @events == old @events
   }
+
+  claim @events == old @events + [Event.request(request)]
+    or (@events == old @events and @state.applications == old @state.applications)
 
   claim if succeeds {
     @positions.get(request.id()) is some(position) and @due.has(position)

@@ -36,6 +36,9 @@ pub fn run(take clerk: Clerk, take journal: Journal, take options: reviews.Optio
       and changes == round.changes
   }
 
+  // No round is finished and then dropped, since later ones are built on it.
+  claim before announce(_) { Clerk.finish_round.calls.size == Journal.save.calls.size }
+
   // A restart repeats only the last round's notices, so the earlier ones have to have been sent.
   claim before Journal.save(_, _) {
     announce.calls.size == Journal.save.calls.size and announce never failed
