@@ -50,6 +50,9 @@ pub fn run(take clerk: Clerk, take journal: Journal, take options: reviews.Optio
 
   claim never uses Stdout except [announce]
 
+  // Even after a failure, the reviewers are asked to stop, and so get time to clean up.
+  claim Reviews.stop_all called
+
   var worker = Worker { clerk, journal, reviews: Reviews(options) }
   ending = worker.work() catch e {
     worker.reviews.stop_all()
