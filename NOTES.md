@@ -6,7 +6,11 @@ SPEC.md is a brief, so these were decided without the owner.
 - **What can be withdrawn?** One name, or a whole application, until it's decided. So an applicant "could still receive" every name of theirs that isn't refused, withdrawn or taken, however far down their list it is.
 - **Can an award be given back?** No. Every decision is final, since later ones were built on it.
 - **Can the rules change?** Not for a desk that has started, because two awarded names might clash under the new ones.
-- **What if a newer worker finds a clash that an older one missed?** It won't start on a desk whose saved decisions it wouldn't have made, and there's no way yet to excuse them. This could happen to a desk that was started before "ı" matched "I", and before the rarer Latin accents and Arabic vowel signs were dropped, if it has names that differ only in those. Rules with an entry that's nothing but such a mark are now refused too.
+- **What if a newer worker finds a clash that an older one missed?** It won't start on a desk whose saved decisions aren't just those that it would have made, and there's no way yet to excuse them. That can happen if an older worker saw names that differ only in "ı" or a rare accent or vowel sign, or if `same_spellings` has a lone accent or replaces something with a space in it. Rules that leave an entry with nothing to match are refused, even if an older worker took them.
+- **Should names that only look alike clash?** They don't, so both can be awarded: "Noor" and "Noor™", a Latin "o" and a Cyrillic "о", "علي" and "علی" with a Persian yeh, "Søren" and "Soren", "Łódź" and "Lodz". `same_spellings` can join each of these pairs but the first, since "™" is read as the letters "tm" there too. The alternative is a built-in table of look-alikes.
+- **Should a spelling reach across a gap when `compare` is `letters`?** It doesn't, since spellings apply first. So under `["m", "mm"]`, "Dream Maker" and "Dreammaker" don't clash, though they would with no spellings. The alternative is to close the gaps first, and then whole words couldn't be ignored.
+- **Should a desk that was cut short be refused?** One whose journal has lost its end, as in an unfinished copy, is taken for one that lost power. It starts without those rounds, and can award their names again. Telling the two apart needs a second record of every round, kept elsewhere.
+- **Should a notice name the request that it answers?** It doesn't, and withdrawing a fallback leaves a `waiting` notice just as it was. So a sender can't be sure that such a withdrawal was saved before a crash, and has to send it again.
 - **Is a review about a name, or about one applicant's use of it?** About one applicant's, since a family name or a brand may be allowed only to its owner. Two applicants who list the same name each get a review.
 - **What if a review never gives a verdict?** It's tried again and never counts as a refusal, so those behind it keep waiting until the name is withdrawn.
 
@@ -20,14 +24,15 @@ SPEC.md is a brief, so these were decided without the owner.
 
 ## Other rules
 - An application is rejected whole, and gets no place in line, if its id is blank or belongs to a different application, if it has no names or lists the very same name twice, or if a name has no words that count. So is one with a control character, or an override of text direction, in its id or a name.
-- The Turkish "ı" matches "i", since both have the capital "I". Letters such as "ø" and "ł" aren't taken for accented ones, so they match "o" and "l" only if `same_spellings` says so.
+- The Turkish "ı" matches "i", since both have the capital "I". A symbol such as "+", or an accent with no letter, separates words as punctuation does, so "C++ Lab" clashes with "C Lab".
 - An applicant may list two names that clash with each other, since the reviewer may refuse just one.
 - A name is withdrawn by its exact text. Withdrawing every name makes the application unsuccessful, and the id of a closed application can't be used again.
 - A notice never reveals another applicant's id or names.
 - Requests and verdicts that arrive together get one notice for each application, with its latest standing. A withdrawal wins over an approval that arrives with it.
 - Blank lines are skipped, and rejected lines don't affect the exit code.
 - A review is the more promising, the fewer things must fall through before it's needed: the applicant's own higher choices, and earlier applicants who could receive that name. Ties go by arrival. Spare slots go to long shots, and a running review is stopped only if it can no longer matter or takes too long.
-- A review with no verdict is retried after 1 s, doubling up to 5 minutes. After five failures in one run it goes behind all the others. An answer of over 64 KB is no verdict.
+- A review with no verdict is retried after 1 s, doubling up to 5 minutes. After five failures in one run it goes behind all the others. An answer of over 64 KB is no verdict, and nor is a start that the system has no room for, as when `--reviews` needs more open files than it allows.
+- A refusal's reason is all that follows `refused:`, even on later lines.
 - A reviewer that's missing or can't be run stops the worker when the first review is due.
 - After a crash, a start needs room on the disk for a copy of the desk's history. Without it, the worker exits with 1 and sends no notices.
 - One worker at a time can open a desk. A new worker tells everyone who is waiting where they stand.
