@@ -6,7 +6,7 @@ import server/scenarios {
   write_file,
 }
 import server/wal
-import ./messages { Form, Notice, Request }
+import ./messages { Applicant, Form, Notice, Request }
 
 const rules_file = `{"same_spellings": [["u", "oo", "ou"]], "ignored_words": ["llc"]}`
 const command = "--desk desk --rules rules --reviewer review"
@@ -329,12 +329,28 @@ test "whatever fails, no award is lost, changed or given twice" with scenarios {
   })
 }
 
+// A run that's cut short may have read and saved only the first few.
+fn expect_saved_rivals_hear(first: CommandResult) {
+  heard = first.stdout + run_command(command).stdout
+  questions = rivals.map(((id, _)) => json.encode(Request.status(Applicant { id })) + "\n")
+  saved = decisions(run_command(command, input: questions.join("")).stdout)
+  all: List<Text> = ["a 3=Noor", "b 1=Oasis", "c 2="]
+  expect saved == if first.exit_code == 0 { all } else { copy all.first_items(saved.size) }
+  expect Set.of(decisions(heard)) == Set.of(saved)
+  expect rivals[saved.size..].all(((id, _)) => not heard.contains(json.quote(id)))
+}
+
 test "whatever fails, each saved application hears its decision without asking" with scenarios {
   with_tool(() => {
-    first = simulate(() => run_command(command, input: rival_applications()))
-    heard = first.stdout + run_command(command).stdout
-    if heard.is_empty() { return }  // Nothing was saved, and nobody was told that it had been.
-    expect Set.of(decisions(heard)) == Set.of(["a 3=Noor", "b 1=Oasis", "c 2="])
+    expect_saved_rivals_hear(simulate(() => run_command(command, input: rival_applications())))
+  })
+}
+
+test "a kill partway through the input leaves the applications that had been read" with scenarios {
+  with_tool(() => {
+    faults = "short_reads(stdin, 1), crash(Exec.spawn, 1)"
+    first = simulate(replay: faults, () => run_command(command, input: rival_applications()))
+    expect_saved_rivals_hear(first)
   })
 }
 
