@@ -1,9 +1,11 @@
 import exec { FakeExec, FakeStreams, Script, Scripts }
 import sim
-import system { FakeLog }
+import system { FakeDisk, FakeLog, FsError }
+import unix { SystemError }
 import ./stories { desk_with }
 
 with Exec, Scripts = FakeExec.new(), Net = FakeStreams.new(), Log = FakeLog.new()
+with FileInfo = FakeDisk.new()
 
 fn answers(text: Str, after: Duration = 10s) -> Script {
   Script { steps: [:read_to_end, :sleep(after), :stdout(text)] }
@@ -78,6 +80,71 @@ test "a start that fails for a passing reason is tried again" {
   var reviews = wanting(1, at_once: 1)
   expect reviews.next_verdicts() == [:no_answer]
   expect reviews.next_verdicts() == [:approved]
+}
+
+// Makes the next start fail for one of the things that a system can run out of.
+fn run_out_of_room() {
+  cause: FsError = each(:too_many, :busy, :full, :other)
+  Exec.spawn.answer_next(:failed(cause))
+  if cause is :other { FileInfo.take_cause.answer_next(SystemError { number: 12 }) }  // ENOMEM
+}
+
+// The first review is running this script, and the second has found no room.
+fn crowded_by(first: Script) -> Reviews {
+  Exec.register("review", answers("approved"))
+  Exec.register_once("review", first)
+  var reviews = wanting(1, at_once: 3)
+  reviews.fill_slots(desk_with(["a"]))
+  reviews.want([first_choice(0), first_choice(1)])
+  run_out_of_room()
+  reviews.fill_slots(desk_with(["a", "b"]))
+  reviews
+}
+
+test "a review with no room to start waits until another ends, with a verdict or without" {
+  (first, verdict) = each(
+    (answers("refused", after: 40s), Verdict.refused("")),
+    (answers("perhaps", after: 40s), Verdict.no_answer),
+    (answers("refused", after: 24h), Verdict.no_answer),
+  )
+  var reviews = crowded_by(first)
+  expect reviews.next_verdicts() == [verdict] and Exec.spawn.calls.size == 2
+  reviews.want([first_choice(1)])
+  expect reviews.next_verdicts() == [:approved]
+}
+
+test "a review that no longer matters gives up its room" {
+  var reviews = crowded_by(answers("refused", after: 50s))
+  began = Clock.monotonic()
+  reviews.want([first_choice(1)])
+  expect reviews.next_verdicts() == [:approved] and Clock.monotonic() - began < 15s
+}
+
+test "a retry that has no room isn't another failure, and doesn't keep the worker busy" {
+  Exec.register("review", answers("approved"))
+  Exec.register_once("review", answers("refused", after: 40s))
+  Exec.register_once("review", answers("perhaps"))
+  var reviews = wanting(2, at_once: 2)
+  expect reviews.next_verdicts() == [:no_answer]
+  run_out_of_room()
+  expect reviews.next_verdicts() == [:refused("")] and Exec.spawn.calls.size == 3
+  reviews.want([first_choice(1)])
+  expect reviews.next_verdicts() == [:approved] and Log.lines.size == 1
+}
+
+test "with none running, each review that has no room to start is a failure" {
+  for _ in 0..3 { Exec.spawn.answer_next(:failed(:too_many)) }
+  var reviews = wanting(3, at_once: 3)
+  expect reviews.next_verdicts() == [:no_answer, :no_answer, :no_answer]
+}
+
+test "a start that fails for another reason is a failure, even while others run" {
+  Exec.register("review", answers("approved"))
+  var reviews = wanting(1, at_once: 2)
+  reviews.fill_slots(desk_with(["a"]))
+  reviews.want([first_choice(0), first_choice(1)])
+  Exec.spawn.answer_next(:failed(:other))
+  expect reviews.next_verdicts() == [:no_answer]
 }
 
 test "the delay before a retry doubles from 1 s up to 5 minutes" {
