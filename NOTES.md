@@ -21,6 +21,7 @@ SPEC.md is a brief, so these were decided without the owner.
 4. I'm never given a name that the reviewer hasn't approved.
 5. A decision that I've been told is never changed or forgotten.
 6. I wait only while something is really in my way, and I'm told what kind of thing it is.
+7. Nobody is left undecided because the desk asked for too many reviews at once.
 
 ## Other rules
 - An application is rejected whole, and gets no place in line, if its id is blank or belongs to a different application, if it has no names or lists the very same name twice, or if a name has no words that count. So is one with a control character, or an override of text direction, in its id or a name.
@@ -31,7 +32,7 @@ SPEC.md is a brief, so these were decided without the owner.
 - Requests and verdicts that arrive together get one notice for each application, with its latest standing. A withdrawal wins over an approval that arrives with it.
 - Blank lines are skipped, and rejected lines don't affect the exit code.
 - A review is the more promising, the fewer things must fall through before it's needed: the applicant's own higher choices, and earlier applicants who could receive that name. Ties go by arrival. Spare slots go to long shots, and a running review is stopped only if it can no longer matter or takes too long.
-- A review with no verdict is retried after 1 s, doubling up to 5 minutes. After five failures in one run it goes behind all the others. An answer of over 64 KB is no verdict, and nor is a start that the system has no room for, as when `--reviews` needs more open files than it allows.
+- A review with no verdict is retried after 1 s, doubling up to 5 minutes. After five failures in one run it goes behind all the others. An answer of over 64 KB is no verdict.
 - A refusal's reason is all that follows `refused:`, even on later lines.
 - A reviewer that's missing or can't be run stops the worker when the first review is due.
 - After a crash, a start needs room on the disk for a copy of the desk's history. Without it, the worker exits with 1 and sends no notices.

@@ -31,7 +31,10 @@ pub type Reviews {
   wanted: Set<ChoiceId> = Set(),  // Most promising first.
   running: Map<ChoiceId, Attempt> = Map(),
   setbacks: Map<ChoiceId, Setback> = Map(),
+  is_out_of_room: Bool = false,  // The system can't start another review until one ends.
 }
+  // Reviews wait for room only while there's one whose end will make some.
+  claim if @is_out_of_room { not @running.is_empty() }
 
 pub fn Reviews.new(take options: Options) -> Reviews {
   Reviews { options, commands: children.Children<ChoiceId>.new(0) }
@@ -82,6 +85,7 @@ pub fn Reviews.collect(edit self) -> List<(ChoiceId, Verdict)> {
       :output(id, bytes) => @add_output(id, bytes)
       :exited(id, result) => {
         attempt = @running.swap_remove(id) else panic("each child is a running review")
+        @is_out_of_room = false
         if @wanted.has(id) { verdicts.push((id, @conclude(id, attempt, result.status))) }
       }
       :error(_, _) | :writable(_) => {}
@@ -95,7 +99,7 @@ pub fn Reviews.stop_all(edit self) { @commands.stop_all() }
 
 fn Reviews.failures(self, id: ChoiceId) -> Int { @setbacks.get(id)?.failures else 0 }
 
-fn Reviews.has_free_slot(self) -> Bool { @running.size < @options.at_once }
+fn Reviews.has_free_slot(self) -> Bool { @running.size < @options.at_once and not @is_out_of_room }
 
 fn Reviews.next_due(self) -> ChoiceId? {
   now = Clock.monotonic()
@@ -130,9 +134,13 @@ fn Reviews.start(edit self, id: ChoiceId, state: Desk) {
 
   started = exec.start("{@options.program}", settings)
   match started {
+    :failed(cause) if is_lack_of_room(cause) and @has_live_child() => {
+      @is_out_of_room = true
+      return
+    }
     :not_runnable | :failed(:denied) => fail CannotRun { reason: "it can't be run" }
     :failed(:missing) => fail CannotRun { reason: "it's missing" }
-    // A failure that may pass is treated as no answer.
+    // Any other failure that may pass is treated as no answer.
     :started(_) | :failed(:other | :canceled) => {}
     :failed(cause) => if not cause.is_transient() { fail CannotRun { reason: "{cause}" } }
   }
@@ -146,6 +154,14 @@ fn Reviews.start(edit self, id: ChoiceId, state: Desk) {
   _ = @commands.send(id, "{application.choices[id.rank].name}\n{application.id}\n")
   @commands.close(id)
   @running[id] = Attempt { applicant: application.id }
+}
+
+// A review that failed to start is in `running` too, until it's collected.
+fn Reviews.has_live_child(self) -> Bool { @running.any((id, _) => @commands.has(id)) }
+
+// The system is out of open files, processes, disk space or memory.
+fn is_lack_of_room(cause: system.FsError) -> Bool {
+  cause.is_transient() or FileInfo.take_cause(cause)?.name() == "ENOMEM"
 }
 
 fn Reviews.stop(edit self, id: ChoiceId) {
