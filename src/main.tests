@@ -257,6 +257,25 @@ test "a saved history that leads to its decisions is carried on" with scenarios 
   })
 }
 
+fn saved_records() -> List<Text> {
+  var records = List<Text>()
+  main_host().run_function(() => wal.read("desk", "journal", record => {
+    records.push(record.utf8_lossy())
+    true
+  }))
+
+  records
+}
+
+test "a new desk's first record says which matching it was started with" with scenarios {
+  with_tool(() => {
+    write_file("rules", `{}`)
+    expect run_command(command).exit_code == 0
+    expect saved_records()[0]
+      == `{"setup":{"rules":{"same_spellings":[],"same_words":[],"ignored_words":[],"compare":"words_in_order"},"edition":"first"}}`
+  })
+}
+
 type Mismatch =
   | award_without_approval
   | award_missing
