@@ -1,4 +1,5 @@
 // These tests run the real main on a simulated machine, with a reviewer that takes simulated time.
+import arrays
 import random
 import tasks
 import server/scenarios {
@@ -257,6 +258,47 @@ test "a saved history that leads to its decisions is carried on" with scenarios 
   })
 }
 
+const shadowed_spellings = `{"same_spellings":[["a ","ah "],["abdullah","abdallah"]]}`
+
+// What a worker from before there were editions saved, once it had awarded three names under those
+// rules. The last of them has Cyrillic letters.
+const old_journal = [
+  `2184213496 1 `,
+  `1919011113 15 {"rules":{"same_spellings":[["a ","ah "],["abdullah","abdallah"]],"same_words":[],"ignored_words":[],"compare":"words_in_order"}}`,
+  `2020939148 160 {"changes":{"events":[{"request":{"type":"apply","id":"echo approved #1","names":["Søren"]}},{"request":{"type":"apply","id":"echo approved #2","names":["Soren"]}},{"request":{"type":"apply","id":"echo approved #3","names":["Nооr"]}}],"decisions":[]}}`,
+  `4009520994 431 {"changes":{"events":[{"verdict":[{"position":0,"rank":0},"approved"]}],"decisions":[{"position":0,"outcome":{"awarded":0}}]}}`,
+  `509196697 574 {"changes":{"events":[{"verdict":[{"position":1,"rank":0},"approved"]}],"decisions":[{"position":1,"outcome":{"awarded":0}}]}}`,
+  `3675586557 716 {"changes":{"events":[{"verdict":[{"position":2,"rank":0},"approved"]}],"decisions":[{"position":2,"outcome":{"awarded":0}}]}}`,
+  `2398042861 859 "all_sent"`,
+  `1152045541 =886`,
+]
+
+fn status(id: Str) -> Text { json.encode(Request.status(Applicant { id })) + "\n" }
+
+test "an old desk opens again and again, and matches and accepts names as it did" with scenarios {
+  with_tool(() => {
+    write_file("rules", shadowed_spellings)
+    write_file("desk/journal.0", old_journal.map(record => "\n{record}\n").join(""))
+    write_file("desk/journal.1", "\n{"-".repeat(62)}\n")
+    [one, two, three, four, five] = arrays.map([1, 2, 3, 4, 5], number => "echo approved #{number}")
+
+    input = status(one) + status(two) + status(three) + apply(four, ["SØREN", "Soren™"])
+    first = run_command(command, input: input)
+    expect first.exit_code == 0
+    expect decisions(first.stdout)
+      == ["{one}=Søren", "{two}=Soren", "{three}=Nооr", "{four}=Soren™"]
+
+    second = run_command(command, input: status(four) + apply(five, ["Sorentm", "ΟΚ Trading"]))
+    expect second.exit_code == 0
+    expect decisions(second.stdout) == ["{four}=Soren™", "{five}=ΟΚ Trading"]
+
+    power_loss()
+    expect decisions(run_command(command, input: apply("a", ["Søren", "Łódź", "Lodz"])).stdout)
+      == ["a=Łódź"]
+    expect decisions(run_command(command, input: apply("b", ["Lodz"])).stdout) == ["b=Lodz"]
+  })
+}
+
 fn saved_records() -> List<Text> {
   var records = List<Text>()
   main_host().run_function(() => wal.read("desk", "journal", record => {
@@ -351,7 +393,7 @@ test "whatever fails, no award is lost, changed or given twice" with scenarios {
 // A run that's cut short may have read and saved only the first few.
 fn expect_saved_rivals_hear(first: CommandResult) {
   heard = first.stdout + run_command(command).stdout
-  questions = rivals.map(((id, _)) => json.encode(Request.status(Applicant { id })) + "\n")
+  questions = rivals.map(((id, _)) => status(id))
   saved = decisions(run_command(command, input: questions.join("")).stdout)
   all: List<Text> = ["a 3=Noor", "b 1=Oasis", "c 2="]
   expect saved == if first.exit_code == 0 { all } else { copy all.first_items(saved.size) }
