@@ -6,7 +6,6 @@ SPEC.md is a brief, so these were decided without the owner.
 - **What can be withdrawn?** One name, or a whole application, until it's decided. So an applicant "could still receive" every name of theirs that isn't refused, withdrawn or taken, however far down their list it is.
 - **Can an award be given back?** No. Every decision is final, since later ones were built on it.
 - **Can the rules change?** Not for a desk that has started, because two awarded names might clash under the new ones.
-- **What if a newer worker finds a clash that an older one missed?** It won't start on a desk whose saved decisions aren't just those that it would have made, and there's no way yet to excuse them. That can happen if an older worker saw names that differ only in "ı" or a rare accent or vowel sign, or if `same_spellings` has a lone accent or replaces something with a space in it. Rules that leave an entry with nothing to match are refused, even if an older worker took them.
 - **Should names that only look alike clash?** They don't, so both can be awarded: "Noor" and "Noor™", a Latin "o" and a Cyrillic "о", "علي" and "علی" with a Persian yeh, "Søren" and "Soren", "Łódź" and "Lodz". `same_spellings` can join each of these pairs but the first, since "™" is read as the letters "tm" there too. The alternative is a built-in table of look-alikes.
 - **Should a spelling reach across a gap when `compare` is `letters`?** It doesn't, since spellings apply first. So under `["m", "mm"]`, "Dream Maker" and "Dreammaker" don't clash, though they would with no spellings. The alternative is to close the gaps first, and then whole words couldn't be ignored.
 - **Should a desk that was cut short be refused?** One whose journal has lost its end, as in an unfinished copy, is taken for one that lost power. It starts without those rounds, and can award their names again. Telling the two apart needs a second record of every round, kept elsewhere.
@@ -15,13 +14,14 @@ SPEC.md is a brief, so these were decided without the owner.
 - **What if a review never gives a verdict?** It's tried again and never counts as a refusal, so those behind it keep waiting until the name is withdrawn.
 
 ## Rules that must always hold
-1. No two awarded names ever clash, even across a crash or a restart.
+1. No two awarded names ever clash, under the matching that their desk was started with, even across a crash or a restart.
 2. Nobody is given a name that someone who applied earlier could still receive, however quick their review was.
 3. I get my highest choice that was approved, unless I withdrew it or it clashes with the award of someone who applied before me. I go without only if that leaves nothing.
 4. I'm never given a name that the reviewer hasn't approved.
 5. A decision that I've been told is never changed or forgotten.
 6. I wait only while something is really in my way, and I'm told what kind of thing it is.
 7. Nobody is left undecided because the desk asked for too many reviews at once.
+8. An update never locks a desk out or changes a decision. The desk goes on matching and accepting names, and its rules, as it did when it was started.
 
 ## Other rules
 - An application is rejected whole, and gets no place in line, if its id is blank or belongs to a different application, if it has no names or lists the very same name twice, or if a name has no words that count. So is one with a control character, or an override of text direction, in its id or a name.
@@ -36,5 +36,6 @@ SPEC.md is a brief, so these were decided without the owner.
 - A refusal's reason is all that follows `refused:`, even on later lines.
 - A reviewer that's missing or can't be run stops the worker when the first review is due.
 - After a crash, a start needs room on the disk for a copy of the desk's history. Without it, the worker exits with 1 and sends no notices.
+- A desk is started once its rules are saved. One that was saved without an edition has the first, and is refused if its decisions aren't just those that the first edition gives. A worker that doesn't know a desk's edition exits with 1.
 - One worker at a time can open a desk. A new worker tells everyone who is waiting where they stand.
 - Rules are refused if a word is in two groups of `same_words` that begin with different words, if an entry there isn't one word, or if an entry has nothing to match.

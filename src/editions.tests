@@ -7,13 +7,13 @@ import random { Rng }
 import sha256 { Sha256 }
 import ./clerk { Clerk }
 import ./messages { Form, Request }
-import ./names { Comparison, Matcher, Rules }
+import ./names { Comparison, Edition, Matcher, Rules }
 
 fn short_hex(hash: Sha256) -> Text { codec.hex(hash.digest()[..8]) }
 
 // It takes in unassigned characters too, since a later version of Unicode could make them letters.
-fn digest_of_characters() -> Text {
-  matcher = Matcher(Rules {})
+fn digest_of_characters(edition: Edition) -> Text {
+  matcher = Matcher(Rules {}, edition)
   var hash = Sha256()
   for code in 0..=0x10ffff {
     char = Char.of(u32(code)) else continue
@@ -35,7 +35,7 @@ fn draw_texts(edit rng: Rng) -> List<Text> {
 }
 
 // Covers which rules are refused, which applications are rejected, and each name's key.
-fn digest_of_drawn_desks() -> Text {
+fn digest_of_drawn_desks(edition: Edition) -> Text {
   var hash = Sha256(), rng = random.new(1)
   for _ in 0..2000 {
     rules = Rules {
@@ -45,7 +45,7 @@ fn digest_of_drawn_desks() -> Text {
       compare: [Comparison.words_in_order, :words_in_any_order, :letters][rng.below(3)],
     }
 
-    matcher = Matcher(rules) catch _ {
+    matcher = Matcher(rules, edition) catch _ {
       hash.add("refused\n")
       continue
     }
@@ -65,11 +65,15 @@ fn digest_of_drawn_desks() -> Text {
   short_hex(hash)
 }
 
+table digests(edition: Edition) -> (Str, Str) { :first => ("c283dd6a6cec0084", "e50b1489fa11acdb") }
+
 test "no character is matched differently than it was" {
   set_time_limit(120s)
-  expect digest_of_characters() == "c283dd6a6cec0084"
+  edition = each(Edition.all)
+  expect digest_of_characters(edition) == digests(edition).0
 }
 
 test "no rule or name is matched or accepted differently than it was" {
-  expect digest_of_drawn_desks() == "e50b1489fa11acdb"
+  edition = each(Edition.all)
+  expect digest_of_drawn_desks(edition) == digests(edition).1
 }

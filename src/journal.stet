@@ -1,12 +1,16 @@
-// The desk's memory between runs: its rules, and then each round's changes. A round is saved before
+// The desk's memory between runs: its setup, and then each round's changes. A round is saved before
 // any of its notices is sent, and its notices are sent before the next round is saved.
+import io
 import json { Json }
 import server/wal
 import ./clerk { Changes, Clerk }
-import ./names { Rules }
+import ./names { Edition, Matcher, Rules, newest_edition }
+
+data Setup { rules: Rules, edition: Edition }
 
 type Entry =
-  | rules(Rules)
+  | setup(Setup)
+  | rules(Rules)  // The setup of a desk from before there were editions.
   | changes(Changes)
   | all_sent  // The last round's notices were sent.
 
@@ -23,20 +27,25 @@ pub data NotSafeOnDisk {}
 
 pub type Journal { log: wal.BlockingLog }
 
-// Opens or creates the journal, keeps other workers out of it, and brings a new clerk up to date.
-pub fn Journal.open(folder: Path, rules: Rules, edit clerk: Clerk) -> Journal {
+// Opens or creates the journal, keeps other workers out of it, and returns it with a clerk who is
+// up to date.
+pub fn Journal.open(folder: Path, rules: Rules) -> (Journal, Clerk) {
   // No worker starts on a desk whose history hasn't been found to lead to its decisions.
   claim if succeeds { Clerk.catch_up returned true }
 
   // Nor on one that a power cut could still take back, since the worker announces what it has read.
   claim if succeeds { wal.BlockingLog.is_ok returned true }
 
-  var saved_rules: Rules? = none, history = List<Changes>(), is_all_sent = true
+  // Opening a journal creates it, so a new desk's rules are checked first.
+  if not exists(folder) { _ = Matcher(rules, newest_edition) }
+
+  var saved: Setup? = none, history = List<Changes>(), is_all_sent = true
   log = wal.open_blocking(folder, "journal", record => {
     entry = json.decode_saved<Entry>(record) catch _ { return false }
     is_all_sent = entry is not :changes(_)
     match take entry {
-      :rules(first) => saved_rules = first
+      :setup(found) => saved = found
+      :rules(found) => saved = Setup { rules: found, edition: :first }
       :changes(changes) => history.push(changes)
       :all_sent => {}
     }
@@ -45,16 +54,20 @@ pub fn Journal.open(folder: Path, rules: Rules, edit clerk: Clerk) -> Journal {
   })
 
   if not log.is_ok() { fail NotSafeOnDisk {} }
-  var journal = Journal { log }
-  if saved_rules is none {
-    journal.append(:rules(rules))
-  } else if saved_rules != rules {
-    fail RulesChanged {}
-  }
+
+  // Only a desk with no history is new.
+  edition = saved?.edition else if history.is_empty() { newest_edition } else { Edition.first }
+  setup = Setup { rules, edition }
+  var journal = Journal { log }, clerk = Clerk(Matcher(rules, edition))
+  if saved is none { journal.append(:setup(setup)) } else if saved != setup { fail RulesChanged {} }
 
   if not clerk.catch_up(history) { fail DoesNotReplay {} }
   if not is_all_sent and history.last() is some(changes) { clerk.repeat_notices(changes) }
-  journal
+  (journal, clerk)
+}
+
+fn exists(folder: Path) -> Bool {
+  io.exists("{folder}/journal.0") or io.exists("{folder}/journal.1")
 }
 
 pub fn Journal.save(edit self, changes: Changes) {

@@ -8,7 +8,7 @@ import json
 import system
 import ./clerk { Clerk }
 import ./journal { Journal }
-import ./names { Matcher, Rules }
+import ./names { Rules }
 import ./reviews
 import ./worker
 
@@ -48,8 +48,7 @@ data NoRules { cause: io.Error }
 fn run(options: Options) -> worker.Ending {
   contents = io.read(options.rules.path()) catch cause { fail NoRules { cause } }
   rules = json.decode_strict<Rules>(contents)
-  var clerk = Clerk(Matcher(rules))
-  saved = Journal.open(options.desk.path(), rules, edit clerk)
+  (saved, clerk) = Journal.open(options.desk.path(), rules)
   worker.run(clerk, saved, reviews.Options {
     program: options.reviewer.setting(),
     at_once: options.reviews,

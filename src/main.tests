@@ -8,6 +8,7 @@ import server/scenarios {
 }
 import server/wal
 import ./messages { Applicant, Form, Notice, Request }
+import ./names { newest_edition }
 
 const rules_file = `{"same_spellings": [["u", "oo", "ou"]], "ignored_words": ["llc"]}`
 const command = "--desk desk --rules rules --reviewer review"
@@ -230,17 +231,25 @@ test "a change to any one rule is refused" with scenarios {
   })
 }
 
-// Leaves a desk as an earlier run would have, with one round that's written out in the saved
-// format.
-fn save_round(events: [Str], decisions: [Str]) {
+fn setup_record(edition: Str) -> Text {
+  `{"setup":{"rules":` + rules_file + `,"edition":"` + edition + `"}}`
+}
+
+fn save_records(records: [Text]) {
   main_host().run_function(() => {
     var log = wal.open_blocking("desk", "journal", _ => true)
-    log.append(`{"rules":` + rules_file + "}")
-    log.append(
-      `{"changes":{"events":[` + events.join(",") + `],"decisions":[` + decisions.join(",") + "]}}"
-    )
+    for record in records { log.append(record) }
     wal.ended(log)
   })
+}
+
+// Leaves a desk as an old or a new worker would have, with one round that's written out in the
+// saved format.
+fn save_round(events: [Str], decisions: [Str]) {
+  save_records([
+    each(`{"rules":` + rules_file + "}", setup_record(newest_edition.name)),
+    `{"changes":{"events":[` + events.join(",") + `],"decisions":[` + decisions.join(",") + "]}}",
+  ])
 }
 
 const a_applies = `{"request":{"type":"apply","id":"a","names":["Noor","Oasis"]}}`
@@ -315,6 +324,22 @@ test "a new desk's first record says which matching it was started with" with sc
     expect run_command(command).exit_code == 0
     expect saved_records()[0]
       == `{"setup":{"rules":{"same_spellings":[],"same_words":[],"ignored_words":[],"compare":"words_in_order"},"edition":"first"}}`
+  })
+}
+
+test "a desk whose matching this worker doesn't know isn't opened with another" with scenarios {
+  with_tool(() => {
+    save_records([setup_record("later")])
+    ran = run_command(command, input: apply("a", ["Noor"]))
+    expect ran.exit_code == 1 and ran.stdout == ""
+  })
+}
+
+test "rules that are refused leave no desk behind" with scenarios {
+  with_tool(() => {
+    write_file("rules", `{"ignored_words": [""]}`)
+    expect run_command(command).exit_code == 2
+    main_host().run_function(() => { expect not io.exists("desk") })
   })
 }
 

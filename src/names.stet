@@ -14,6 +14,13 @@ pub type Comparison = words_in_order | words_in_any_order | letters
 
 pub Rules is Json
 
+// The part of matching that's built into the worker. A desk keeps the edition that it was started
+// with, so any change to which names clash, or to which names or rules are accepted, needs a new
+// one.
+pub type Edition = first
+
+pub const newest_edition = Edition.first
+
 // A rule that can't be followed as it's written. Each case holds the entry that's at fault.
 pub type BadRule = in_two_groups(Text) | not_one_word(Text) | empty(Text)
 
@@ -28,6 +35,7 @@ pub fn BadRule.message(self) -> Text {
 // The rules, ready to use. They apply in the order of these fields, and each rule's own entries
 // have been through the steps before it, so that an entry covers all of its spellings.
 pub type Matcher {
+  edition: Edition,
   listed: Set<Char>,  // The characters in `same_spellings`, which include any punctuation it needs.
   spellings: List<Replacement<Char>> = [],
   words: Map<Text, Text> = Map(),
@@ -35,9 +43,14 @@ pub type Matcher {
   comparison: Comparison,
 }
 
-pub fn Matcher.new(rules: Rules) -> Matcher {
+pub fn Matcher.new(rules: Rules, edition: Edition = newest_edition) -> Matcher {
   spellings = rules.same_spellings.flat_map(group => group)
-  var matcher = Matcher { listed: Set.of(spellings.flat_map(fold)), comparison: rules.compare }
+  var matcher = Matcher {
+    edition,
+    listed: Set.of(spellings.flat_map(fold)),
+    comparison: rules.compare,
+  }
+
   for group in rules.same_spellings { matcher.add_spellings(group) }
   for group in rules.same_words { matcher.add_words(group) }
   for entry in rules.ignored_words {
