@@ -116,6 +116,48 @@ test "the awards are those of serving one applicant at a time" (lists: List<List
   })
 }
 
+// Sends one application for each list of names, with the ids `first` and up, to a reviewer that
+// takes them one at a time.
+fn apply_in_turn(lists: [List<Text>], first: Int = 1) -> CommandResult {
+  input = List.filled_by(lists.size, at => apply("#{first + at}", lists[at])).join("")
+  run_command("{command} --reviews 1", input: input)
+}
+
+test "a trademark sign or a stroke through a letter doesn't make a new name" with scenarios {
+  with_tool(() => {
+    write_file("rules", `{}`)
+    signs = apply_in_turn([["Noor"], ["Noor™", "Noor℠", "Noor™Star"], ["Noor Star", "Noortm"]])
+    expect decisions(signs.stdout) == ["#1=Noor", "#2=Noor™Star", "#3=Noortm"]
+
+    strokes = apply_in_turn(
+      [["Søren Łódź"], ["SOREN LODZ", "Đại Ħal"], ["Dai Hal", "Noor Star℠"]],
+      first: 4,
+    )
+    expect decisions(strokes.stdout) == ["#4=Søren Łódź", "#5=Đại Ħal", "#6="]
+  })
+}
+
+test "a name that's typed on a Persian keyboard is the same name" with scenarios {
+  with_tool(() => {
+    write_file("rules", `{"ignored_words":["شركة"]}`)
+    ran = apply_in_turn([["الخليج"], ["شرکة الخلیج", "مصطفى"], ["مصطفی", "مصطفي"]])
+    expect decisions(ran.stdout) == ["#1=الخليج", "#2=مصطفى", "#3="]
+  })
+}
+
+test "a name that mixes Latin with Cyrillic or Greek is rejected" with scenarios {
+  with_tool(() => {
+    write_file("rules", `{}`)
+    input = apply("a", ["Oasis", "Nооr"]) + apply("b", ["ΟΚ Trading"]) + apply("c", ["Ромашка™ 24"])
+    ran = run_command("{command} --reviews 1", input: input + apply("a", ["Noor نور"]))
+    expect ran.stdout.lines()[..2] == [
+      `{"type":"rejected","line":1,"id":"a","reason":"\"Nооr\" mixes alphabets"}`,
+      `{"type":"rejected","line":2,"id":"b","reason":"\"ΟΚ Trading\" mixes alphabets"}`,
+    ]
+    expect ran.exit_code == 0 and decisions(ran.stdout) == ["c=Ромашка™ 24", "a=Noor نور"]
+  })
+}
+
 test "a review that keeps failing holds its name, and ends a finished input with 3" with scenarios {
   with_tool(() => {
     input = apply("a", ["Crash", "Noor"]) + apply("b", ["Nour"]) + apply("c", ["Pearl"])
