@@ -1,4 +1,5 @@
 import random { Rng }
+import unicode
 import ./messages { OneName }
 import ./plain_clerk { PlainClerk, all_names }
 
@@ -113,6 +114,44 @@ test "a wrong request is rejected, and changes nothing" {
   [:rejected(rejected)] = clerk.finish_round().notices else panic("expected one rejection")
   expect rejected.line == 7 and rejected.reason.contains(reason)
   expect clerk.state.applications == before
+}
+
+fn rejection(edition: names.Edition, choices: [Text]) -> Text? {
+  var clerk = Clerk(Matcher(rules, edition))
+  _ = clerk.carry_out(:apply(Form { id: "a", names: choices })) catch e { return e.reason }
+  none
+}
+
+test "no Latin letter is accepted beside a Cyrillic or Greek one, and any other letter is" {
+  for code in 0..0x20000 {
+    letter = Char.of(u32(code)) else continue
+    if not unicode.is_letter(letter) or unicode.nfkd("{letter}") != "{letter}" { continue }
+    script = unicode.script(letter)
+    for (name, is_mixed) in [
+      ("n{letter}", script is :cyrillic | :greek),
+      ("{letter} ж", script is :latin),
+      ("λ-{letter}", script is :latin),
+    ] {
+      expect (name, rejection(:second, [name]) is not none) == (name, is_mixed)
+    }
+  }
+}
+
+test "alphabets are judged without the differences that never count, and before the rules" {
+  mixed: Text = each("Ромашка LLC", "𝐍оор", "N𝛐𝛐r", "Nóόr", "µTech", "Ромашка №1")
+  expect rejection(:second, ["Oasis", mixed, "Nооr"]) == "{json.quote(mixed)} mixes alphabets"
+  expect rejection(:first, [mixed]) is none
+}
+
+test "only the letters of one name can mix alphabets" {
+  name: Text = each("Ромашка™", "Ромашка℠ ٢٤", "Ром\u{363}ашка", "Noor\u{483} ϶")
+  expect rejection(:second, [name, "Oasis", "Ωμέγα"]) is none
+}
+
+test "any other reason to reject an application comes before mixed alphabets" {
+  other: Text = each("LLC", "A\nB", "Nооr")
+  expect rejection(:first, ["Nооr", other]) is some(reason)
+    and rejection(:second, ["Nооr", other]) == reason
 }
 
 test "a damaged line gets one answer" (position: u16, new_byte: u8?) {

@@ -65,7 +65,10 @@ fn digest_of_drawn_desks(edition: Edition) -> Text {
   short_hex(hash)
 }
 
-table digests(edition: Edition) -> (Str, Str) { :first => ("c283dd6a6cec0084", "e50b1489fa11acdb") }
+table digests(edition: Edition) -> (Str, Str) {
+  :first  => ("c283dd6a6cec0084", "e50b1489fa11acdb")
+  :second => ("c283dd6a6cec0084", "e50b1489fa11acdb")
+}
 
 test "no character is matched differently than it was" {
   set_time_limit(120s)

@@ -365,7 +365,23 @@ test "a new desk's first record says which matching it was started with" with sc
     write_file("rules", `{}`)
     expect run_command(command).exit_code == 0
     expect saved_records()[0]
-      == `{"setup":{"rules":{"same_spellings":[],"same_words":[],"ignored_words":[],"compare":"words_in_order"},"edition":"first"}}`
+      == `{"setup":{"rules":{"same_spellings":[],"same_words":[],"ignored_words":[],"compare":"words_in_order"},"edition":"second"}}`
+  })
+}
+
+test "a new desk keeps its matching after a restart" with scenarios {
+  with_tool(() => {
+    if each(false, true) { save_records([]) }  // A first run may stop before it saves anything.
+    expect decisions(run_command(command, input: apply("a", ["Søren"])).stdout) == ["a=Søren"]
+    expect decisions(run_command(command, input: apply("b", ["Soren"])).stdout) == ["b="]
+  })
+}
+
+test "a history with no setup isn't taken for a new desk" with scenarios {
+  with_tool(() => {
+    save_records([`{"changes":{"events":[` + b_applies + `],"decisions":[]}}`])
+    expect decisions(run_command(command).stdout) == ["b=Nour"]
+    expect decisions(run_command(command, input: apply("c", ["Nour™"])).stdout) == ["c=Nour™"]
   })
 }
 

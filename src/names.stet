@@ -17,9 +17,9 @@ pub Rules is Json
 // The part of matching that's built into the worker. A desk keeps the edition that it was started
 // with, so any change to which names clash, or to which names or rules are accepted, needs a new
 // one.
-pub type Edition = first
+pub type Edition = first | second
 
-pub const newest_edition = Edition.first
+pub const newest_edition = Edition.second
 
 // A rule that can't be followed as it's written. Each case holds the entry that's at fault.
 pub type BadRule = in_two_groups(Text) | not_one_word(Text) | empty(Text)

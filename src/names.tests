@@ -143,28 +143,31 @@ fn draw_name(edit rng: Rng, rules: Rules) -> Text {
 }
 
 test "drawn rules and names get the keys that README.md's rules give" (seed: u64) {
+  edition = each(Edition.all)
   var rng = random.new(seed)
   for _ in 0..10 {
     rules = draw_rules(edit rng)
-    if not plain_names.can_follow(rules) {
-      expect Matcher(rules) fails _
+    if not plain_names.can_follow(rules, edition) {
+      expect Matcher(rules, edition) fails _
       continue
     }
 
-    matcher = Matcher(rules)
+    matcher = Matcher(rules, edition)
     for _ in 0..5 {
       name = draw_name(edit rng, rules)
-      expect (rules, name, matcher.key(name)) == (rules, name, plain_names.key(name, rules))
+      expect (rules, name, matcher.key(name))
+        == (rules, name, plain_names.key(name, rules, edition))
     }
   }
 }
 
 test "whatever else the rules say, the entries of a group come out the same" (seed: u64) {
+  edition = each(Edition.all)
   var rng = random.new(seed)
   for _ in 0..10 {
     rules = draw_rules(edit rng)
-    if not plain_names.can_follow(rules) { continue }
-    matcher = Matcher(rules)
+    if not plain_names.can_follow(rules, edition) { continue }
+    matcher = Matcher(rules, edition)
 
     // A spelling is put inside a word, since an earlier group may be about the ends of words.
     spellings = rules.same_spellings.map(group => group.map(entry => "z{entry}z"))
@@ -178,10 +181,11 @@ test "whatever else the rules say, the entries of a group come out the same" (se
 
 test "whatever the rules say, only the punctuation that they list changes a key" (seed: u64) {
   unlisted = [" ", "  ", ",", ", ", " / ", "\u{a0}", "—", "،", "´"]  // No drawn rule has these.
+  edition = each(Edition.all)
   var rng = random.new(seed)
   for _ in 0..20 {
     rules = draw_rules(edit rng)
-    matcher = Matcher(rules) catch _ { continue }
+    matcher = Matcher(rules, edition) catch _ { continue }
     name = draw_name(edit rng, rules)
     gap = unlisted[rng.below(unlisted.size)]
     for retyped in [name.replace(" ", gap), gap + name, name + gap] {
@@ -225,6 +229,19 @@ test "a styled or joined letter is the same as its plain form" {
     .filter(char => not unicode.is_default_ignorable(char))
   expect exceptions(letters_with_forms, char => unicode.lower(unicode.nfkd("{char}"))) == []
   expect clash(Rules {}, "Noor", each("𝐍𝐎𝐎𝐑", "ℕoor", "ᴺoor"))
+}
+
+test "the second edition differs in just the listed look-alikes, in all of their forms" {
+  first = Matcher(Rules {}, :first)
+  second = Matcher(Rules {}, :second)
+  pairs = [("ø", "o"), ("ł", "l"), ("đ", "d"), ("ħ", "h"), ("ی", "ي"), ("ى", "ي"), ("ک", "ك")]
+  wrong = chars_with("Assigned").filter(char => {
+    var expected = first.key(if char is '™' | '℠' { "n®r" } else { "n{char}r" }) else ""
+    for (look_alike, letter) in pairs { expected = expected.replace(look_alike, letter) }
+    second.key("n{char}r") != expected
+  })
+
+  expect wrong.map(char => Int(char).hex(4)) == []
 }
 
 test "no Latin accent counts" {

@@ -1,9 +1,9 @@
 // A plain version of README.md's rules for names, written from that page. It shares nothing with
 // names.stet, and knows no Unicode but the characters below.
-import ./names { Rules }
+import ./names { Edition, Rules }
 
 // Each character that drawn names are made of, and what's left of it once the differences that
-// never count are gone.
+// never count are gone. `as_read` has the differences between editions.
 pub const letters = [
   ("a", "a"),
   ("A", "a"),
@@ -16,6 +16,12 @@ pub const letters = [
   ("ß", "ss"),
   ("ℬ", "b"),
   ("b", "b"),
+  ("o", "o"),
+  ("Ø", "ø"),
+  ("ǿ", "ø"),
+  ("ي", "ي"),
+  ("ی", "ی"),
+  ("ﯼ", "ی"),
   ("ا", "ا"),
   ("أ", "ا"),
   ("ﺍ", "ا"),
@@ -24,14 +30,26 @@ pub const letters = [
 ]
 
 pub const unseen = ["\u{200b}", "\u{ad}", "\u{300}", "\u{640}", "\u{64e}", "\u{670}"]
-pub const gaps = [" ", "-", "&", "'", ". "]
-const punctuation = ["-", "&", "'", "."]
+pub const gaps = [" ", "-", "&", "'", ". ", "™"]
+const punctuation = ["-", "&", "'", ".", "™"]
 
-fn plain(text: Str) -> Text {
+fn as_read(text: Str, edition: Edition) -> Text {
   var left: Text = text
   for (written, meant) in letters { left = left.replace(written, meant) }
   for char in unseen { left = left.replace(char, "") }
-  left
+  match edition {
+    :first => left.replace("™", "tm")
+    :second => left.replace("ø", "o").replace("ی", "ي")
+  }
+}
+
+fn rules_as_read(rules: Rules, edition: Edition) -> Rules {
+  Rules {
+    ..rules,
+    same_spellings: rules.same_spellings.map(group => group.map(entry => as_read(entry, edition))),
+    same_words: rules.same_words.map(group => group.map(entry => as_read(entry, edition))),
+    ignored_words: rules.ignored_words.map(entry => as_read(entry, edition)),
+  }
 }
 
 fn replace_longest(text: Str, spellings: [Text], standard: Str) -> Text {
@@ -57,7 +75,7 @@ fn with_plain_gaps(text: Str, rules: Rules) -> Text {
 
 // The text as the first `count` groups of `same_spellings` leave it.
 fn respelled(text: Str, rules: Rules, count: Int) -> Text {
-  if count == 0 { return with_plain_gaps(plain(text), rules) }
+  if count == 0 { return with_plain_gaps(text, rules) }
   spellings = rules.same_spellings[count - 1].map(entry => respelled(entry, rules, count - 1))
   before = respelled(text, rules, count - 1)
   with_plain_gaps(replace_longest(before, spellings, spellings.first() else ""), rules)
@@ -81,10 +99,12 @@ fn standard_words(text: Str, rules: Rules) -> List<Text> {
   spelled_words(text, rules).map(word => standards(word, rules).first() else word)
 }
 
-pub fn key(name: Str, rules: Rules) -> Text? {
+pub fn key(name: Str, written: Rules, edition: Edition) -> Text? {
+  rules = rules_as_read(written, edition)
+
   // With each word in brackets, only whole words can match.
   phrases = rules.ignored_words.map(entry => bracketed(entry, rules))
-  kept = replace_longest(bracketed(name, rules), phrases, "")
+  kept = replace_longest(bracketed(as_read(name, edition), rules), phrases, "")
   words = kept.replace("<", "").replace(">", " ").words().map(word => copy word)
   if words.is_empty() { return none }
   match rules.compare {
@@ -98,7 +118,8 @@ fn bracketed(text: Str, rules: Rules) -> Text {
   standard_words(text, rules).map(word => "<{word}>").join("")
 }
 
-pub fn can_follow(rules: Rules) -> Bool {
+pub fn can_follow(written: Rules, edition: Edition) -> Bool {
+  rules = rules_as_read(written, edition)
   for at, group in rules.same_spellings {
     for place, entry in group {
       if place > 0 and respelled(entry, rules, at) == "" { return false }
