@@ -6,7 +6,6 @@ SPEC.md is a brief, so these were decided without the owner.
 - **What can be withdrawn?** One name, or a whole application, until it's decided. So an applicant "could still receive" every name of theirs that isn't refused, withdrawn or taken, however far down their list it is.
 - **Can an award be given back?** No. Every decision is final, since later ones were built on it.
 - **Can the rules change?** Not for a desk that has started, because two awarded names might clash under the new ones.
-- **Should names that only look alike clash?** They don't, so both can be awarded: "Noor" and "Noor™", a Latin "o" and a Cyrillic "о", "علي" and "علی" with a Persian yeh, "Søren" and "Soren", "Łódź" and "Lodz". `same_spellings` can join each of these pairs but the first, since "™" is read as the letters "tm" there too. The alternative is a built-in table of look-alikes.
 - **Should a spelling reach across a gap when `compare` is `letters`?** It doesn't, since spellings apply first. So under `["m", "mm"]`, "Dream Maker" and "Dreammaker" don't clash, though they would with no spellings. The alternative is to close the gaps first, and then whole words couldn't be ignored.
 - **Should a desk that was cut short be refused?** One whose journal has lost its end, as in an unfinished copy, is taken for one that lost power. It starts without those rounds, and can award their names again. Telling the two apart needs a second record of every round, kept elsewhere.
 - **Should a notice name the request that it answers?** It doesn't, and withdrawing a fallback leaves a `waiting` notice just as it was. So a sender can't be sure that such a withdrawal was saved before a crash, and has to send it again.
@@ -24,7 +23,8 @@ SPEC.md is a brief, so these were decided without the owner.
 8. An update never locks a desk out or changes a decision. The desk goes on matching and accepting names, and its rules, as it did when it was started.
 
 ## Other rules
-- An application is rejected whole, and gets no place in line, if its id is blank or belongs to a different application, if it has no names or lists the very same name twice, or if a name has no words that count. So is one with a control character, or an override of text direction, in its id or a name.
+- An application is rejected whole, and gets no place in line, if its id is blank or belongs to a different application, if it has no names or lists the very same name twice, or if a name has no words that count. So is one with a control character, or an override of text direction, in its id or a name. Failing those, so is one with a name that mixes alphabets, as README.md says.
+- Alphabets are judged before the desk's rules apply, so "Ромашка LLC" mixes them even if "llc" is ignored. A sign that stands for letters counts as those letters, so "Ромашка №1" and "µTech" mix them too.
 - The Turkish "ı" matches "i", since both have the capital "I". A symbol such as "+", or an accent with no letter, separates words as punctuation does, so "C++ Lab" clashes with "C Lab".
 - An applicant may list two names that clash with each other, since the reviewer may refuse just one.
 - A name is withdrawn by its exact text. Withdrawing every name makes the application unsuccessful, and the id of a closed application can't be used again.

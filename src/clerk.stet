@@ -260,6 +260,9 @@ fn Clerk.apply(edit self, form: Form) -> Bool {
   }
 
   choices = form.names.map(name => @choice(name))
+  if form.names.first_where(name => @matcher.mixes_alphabets(name)) is some(mixed) {
+    fail Rejection { reason: "{json.quote(mixed)} mixes alphabets" }
+  }
 
   @positions[form.id] = @state.applications.size
   @state.add(form.id, choices)
@@ -383,6 +386,7 @@ spec fn is_acceptable(form: Form, matcher: Matcher) -> Bool {
     and form.names.size > 0
     and form.names.all_distinct(name => name)
     and every name in form.names { is_printable(name) and matcher.key(name) is not none }
+    and every name in form.names { not matcher.mixes_alphabets(name) }
 }
 
 spec fn is_printable(text: Str) -> Bool {

@@ -17,7 +17,9 @@ pub Rules is Json
 // The part of matching that's built into the worker. A desk keeps the edition that it was started
 // with, so any change to which names clash, or to which names or rules are accepted, needs a new
 // one.
-pub type Edition = first | second
+pub type Edition =
+  | first
+  | second  // It matches some look-alikes, and rejects names that mix alphabets.
 
 pub const newest_edition = Edition.second
 
@@ -47,7 +49,7 @@ pub fn Matcher.new(rules: Rules, edition: Edition = newest_edition) -> Matcher {
   spellings = rules.same_spellings.flat_map(group => group)
   var matcher = Matcher {
     edition,
-    listed: Set.of(spellings.flat_map(fold)),
+    listed: Set.of(spellings.flat_map(spelling => fold(spelling, edition))),
     comparison: rules.compare,
   }
 
@@ -71,6 +73,13 @@ pub fn Matcher.key(self, name: Str) -> Text? {
     :words_in_any_order => words.sorted().join(" ")
     :letters => words.join("")
   }
+}
+
+// Such a name could pass for another, as "Nооr" does with a Cyrillic "о".
+pub fn Matcher.mixes_alphabets(self, name: Str) -> Bool {
+  if @edition is :first { return false }
+  scripts = fold(name, @edition).filter(unicode.is_letter).map(unicode.script)
+  scripts.has(:latin) and (scripts.has(:cyrillic) or scripts.has(:greek))
 }
 
 fn Matcher.add_spellings(edit self, group: [Text]) {
@@ -122,7 +131,7 @@ fn Matcher.spelled_words(self, text: Str) -> List<Text> {
 }
 
 fn Matcher.respell(self, text: Str) -> List<Char> {
-  var chars = @with_plain_gaps(fold(text))
+  var chars = @with_plain_gaps(fold(text, @edition))
   for group in @spellings { chars = @with_plain_gaps(group.apply(chars)) }
   chars
 }
@@ -142,21 +151,33 @@ fn Matcher.with_plain_gaps(self, chars: [Char]) -> List<Char> {
 }
 
 // Removes the differences that never count: case, accents, invisible characters, presentation
-// forms, and the script that a digit is written in.
-fn fold(text: Str) -> List<Char> {
+// forms, look-alikes, and the script that a digit is written in.
+fn fold(text: Str, edition: Edition) -> List<Char> {
   // These have to go before the rest is decomposed. An invisible character would keep the marks
   // around it out of order, and a lone vowel sign would leave a space.
   var folded = List<Char>(), visible = ""
   for char in text.chars {
     if unicode.is_default_ignorable(char) or is_lone_vowel_sign(char) { continue }
-    if is_lone_accent(char) {
+    if is_lone_accent(char) or is_trademark_sign(char, edition) {
       folded += decompose(replace(edit visible, "")) + [char]
     } else {
       visible.push_char(char)
     }
   }
 
-  folded + decompose(visible)
+  folded += decompose(visible)
+  if edition is :first { folded } else { folded.map(usual_letter) }
+}
+
+// Unicode keeps these letters apart, but a reader doesn't.
+table usual_letter(char: Char) -> Char {
+  'ø'                    => 'o'
+  'ł'                    => 'l'
+  'đ'                    => 'd'
+  'ħ'                    => 'h'
+  '\u{6cc}' or '\u{649}' => '\u{64a}'  // Persian yeh and alef maksura are yeh.
+  '\u{6a9}'              => '\u{643}'  // Persian kaf is kaf.
+  else                   => char
 }
 
 fn decompose(text: Str) -> List<Char> {
@@ -172,6 +193,11 @@ fn decompose(text: Str) -> List<Char> {
 // listed it would be about spaces.
 fn is_lone_accent(char: Char) -> Bool {
   unicode.is_punctuation_or_symbol(char) and decompose("{char}") == [' ']
+}
+
+// These are kept as symbols, as ® is. Unicode takes them for the letters TM and SM.
+fn is_trademark_sign(char: Char, edition: Edition) -> Bool {
+  edition is not :first and char is '™' | '℠'
 }
 
 fn plain_form(char: Char) -> Char {

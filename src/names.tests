@@ -227,7 +227,10 @@ test "a styled or joined letter is the same as its plain form" {
   letters_with_forms = chars_with("Changes_When_NFKC_Casefolded")
     .filter(char => unicode.nfkd("{char}").chars.all(unicode.is_letter))
     .filter(char => not unicode.is_default_ignorable(char))
-  expect exceptions(letters_with_forms, char => unicode.lower(unicode.nfkd("{char}"))) == []
+
+  // ℠ and ™ are symbols.
+  expect exceptions(letters_with_forms, char => unicode.lower(unicode.nfkd("{char}")))
+    == ["2120", "2122"]
   expect clash(Rules {}, "Noor", each("𝐍𝐎𝐎𝐑", "ℕoor", "ᴺoor"))
 }
 
