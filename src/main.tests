@@ -350,6 +350,23 @@ test "an old desk opens again and again, and matches and accepts names as it did
   })
 }
 
+test "rules that would keep a group's spellings apart start no desk" with scenarios {
+  with_tool(() => {
+    write_file("rules", shadowed_spellings)
+    rivals_by_spelling: List<List<Text>> = [["Abdullah Trading"], ["Abdallah Trading"]]
+    refused = apply_in_turn(rivals_by_spelling)
+    expect refused.exit_code == 2 and refused.stdout == "" and refused.stderr.contains(`"abdallah"`)
+    main_host().run_function(() => { expect not io.exists("desk") })
+
+    // Nor do they take over a journal that a run left before it had saved anything.
+    save_records([])
+    expect apply_in_turn(rivals_by_spelling) == refused and saved_records().is_empty()
+
+    write_file("rules", `{"same_spellings":[["abdullah","abdallah"],["a ","ah "]]}`)
+    expect decisions(apply_in_turn(rivals_by_spelling).stdout) == ["#1=Abdullah Trading", "#2="]
+  })
+}
+
 fn saved_records() -> List<Text> {
   var records = List<Text>()
   main_host().run_function(() => wal.read("desk", "journal", record => {
