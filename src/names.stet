@@ -46,6 +46,13 @@ pub type Matcher {
 }
 
 pub fn Matcher.new(rules: Rules, edition: Edition = newest_edition) -> Matcher {
+  // On a new desk, the spellings of a group are the same name.
+  claim if succeeds and edition is not :first {
+    every group in rules.same_spellings {
+      every spelling in group { result.key(spelling) == result.key(group[0]) }
+    }
+  }
+
   spellings = rules.same_spellings.flat_map(group => group)
   var matcher = Matcher {
     edition,

@@ -179,6 +179,28 @@ test "whatever else the rules say, the entries of a group come out the same" (se
   }
 }
 
+test "under any rules that a new desk accepts, a group's spellings clash as whole names" (
+  seed: u64,
+) {
+  var rng = random.new(seed)
+  for _ in 0..30 {
+    // A first group that's about the ends of words often spoils a later one.
+    var rules = draw_rules(edit rng)
+    if rng.below(2) == 0 {
+      rules.same_spellings.insert(0, List.filled_by(3, _ => draw_letters(edit rng) + " "))
+    }
+
+    matcher = Matcher(rules) catch _ {
+      expect not plain_names.can_follow(rules, newest_edition)
+      continue
+    }
+
+    for group in rules.same_spellings {
+      expect group.all(entry => matcher.key(entry) == matcher.key(group[0]))
+    }
+  }
+}
+
 test "whatever the rules say, only the punctuation that they list changes a key" (seed: u64) {
   unlisted = [" ", "  ", ",", ", ", " / ", "\u{a0}", "—", "،", "´"]  // No drawn rule has these.
   edition = each(Edition.all)

@@ -118,8 +118,14 @@ fn bracketed(text: Str, rules: Rules) -> Text {
   standard_words(text, rules).map(word => "<{word}>").join("")
 }
 
-pub fn can_follow(written: Rules, edition: Edition) -> Bool {
-  rules = rules_as_read(written, edition)
+pub fn can_follow(rules: Rules, edition: Edition) -> Bool {
+  has_usable_entries(rules_as_read(rules, edition))
+    and (edition is :first or rules.same_spellings.all(group => {
+      Set.of(group.map(spelling => key(spelling, rules, edition))).size <= 1
+    }))
+}
+
+fn has_usable_entries(rules: Rules) -> Bool {
   for at, group in rules.same_spellings {
     for place, entry in group {
       if place > 0 and respelled(entry, rules, at) == "" { return false }
