@@ -38,4 +38,4 @@ SPEC.md is a brief, so these were decided without the owner.
 - After a crash, a start needs room on the disk for a copy of the desk's history. Without it, the worker exits with 1 and sends no notices.
 - A desk is started once its rules are saved. One that was saved without an edition has the first, and is refused if its decisions aren't just those that the first edition gives. A worker that doesn't know a desk's edition exits with 1.
 - One worker at a time can open a desk. A new worker tells everyone who is waiting where they stand.
-- Rules are refused if a word is in two groups of `same_words` that begin with different words, if an entry there isn't one word, or if an entry has nothing to match.
+- Rules are refused if a word is in two groups of `same_words` that begin with different words, if an entry there isn't one word, or if an entry has nothing to match. These reasons come before README.md's check of spellings as whole names, which takes in all of the rules, `same_words` and `ignored_words` too.

@@ -67,7 +67,7 @@ fn digest_of_drawn_desks(edition: Edition) -> Text {
 
 table digests(edition: Edition) -> (Str, Str) {
   :first  => ("c283dd6a6cec0084", "e50b1489fa11acdb")
-  :second => ("58f1a9047c6287d3", "bab2262110dc80f6")
+  :second => ("58f1a9047c6287d3", "bec361b5697032c6")
 }
 
 test "no character is matched differently than it was" {

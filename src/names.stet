@@ -19,18 +19,20 @@ pub Rules is Json
 // one.
 pub type Edition =
   | first
-  | second  // It matches some look-alikes, and rejects names that mix alphabets.
+  | second  // Adds look-alikes, and refuses mixed alphabets and spellings that are kept apart.
 
 pub const newest_edition = Edition.second
 
 // A rule that can't be followed as it's written. Each case holds the entry that's at fault.
-pub type BadRule = in_two_groups(Text) | not_one_word(Text) | empty(Text)
+pub type BadRule = in_two_groups(Text) | not_one_word(Text) | empty(Text) | kept_apart(Text)
 
 pub fn BadRule.message(self) -> Text {
   match self {
     :in_two_groups(entry) => "{json.quote(entry)} is in two groups, which should be joined"
     :not_one_word(entry) => "{json.quote(entry)} in same_words isn't one word"
     :empty(entry) => "{json.quote(entry)} has nothing to match"
+    :kept_apart(entry) =>
+      "{json.quote(entry)} in same_spellings doesn't come out the same as the first of its group"
   }
 }
 
@@ -68,6 +70,7 @@ pub fn Matcher.new(rules: Rules, edition: Edition = newest_edition) -> Matcher {
     matcher.ignored.add(phrase)
   }
 
+  if edition is not :first { matcher.check_spellings(rules.same_spellings) }
   matcher
 }
 
@@ -101,6 +104,19 @@ fn Matcher.add_spellings(edit self, group: [Text]) {
   }
 
   @spellings.push(replacement)
+}
+
+// One group can change letters that a later one needed, and so keep that one's spellings apart.
+fn Matcher.check_spellings(self, groups: [List<Text>]) {
+  claim succeeds == every group in groups {
+    every spelling in group { @key(spelling) == @key(group[0]) }
+  }
+
+  for group in groups {
+    for spelling in group {
+      if @key(spelling) != @key(group[0]) { fail BadRule.kept_apart(spelling) }
+    }
+  }
 }
 
 fn Matcher.add_words(edit self, group: [Text]) {

@@ -88,6 +88,28 @@ test "a rule that can't be followed is refused" {
   expect Matcher(Rules { ignored_words: ["&"] }) fails :empty("&")
 }
 
+test "a new desk refuses the first spelling that's kept apart from the first of its group" {
+  rules = Rules {
+    same_spellings: [
+      ["a ", "ah "],
+      ["abdullah", "ABDULLAH", "Abdallah", "abdellah"],
+      ["sah", "zah"],
+    ],
+  }
+
+  expect Matcher(rules) fails :kept_apart("Abdallah")
+  expect Matcher(rules, :first).key("Abdallah") == "abdalla"
+  expect Matcher(Rules { ..rules, ignored_words: ["&"] }) fails :empty("&")
+}
+
+test "spellings are the same if a later rule joins them, or leaves nothing of either" {
+  rules = Rules { same_spellings: [["a ", "ah "], ["abdullah", "abdallah"]] }
+  both: List<Text> = ["abdullah", "abdallah"]
+  expect clash(Rules { ..rules, same_words: [both] }, "Abdullah Trading", "Abdallah Trading")
+  expect clash(Rules { ..rules, ignored_words: both }, "Abdullah Trading", "Abdallah Trading")
+  expect Matcher(Rules { ..rules, ignored_words: ["abdullah"] }) fails :kept_apart("abdallah")
+}
+
 test "adding ignored words never makes a name different" (name: Text) {
   matcher = Matcher(dubai)
   expect matcher.key("The, {name}, LLC") == matcher.key(name)
