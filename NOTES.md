@@ -1,19 +1,11 @@
 # Notes
 
 ## Open questions
-SPEC.md is a brief, so these were decided without the owner.
-
-- **What can be withdrawn?** One name, or a whole application, until it's decided. So an applicant "could still receive" every name of theirs that isn't refused, withdrawn or taken, however far down their list it is.
-- **Can an award be given back?** No. Every decision is final, since later ones were built on it.
-- **Can the rules change?** Not for a desk that has started, because two awarded names might clash under the new ones.
-- **Should a spelling reach across a gap when `compare` is `letters`?** It doesn't, since spellings apply first. So under `["m", "mm"]`, "Dream Maker" and "Dreammaker" don't clash, though they would with no spellings. The alternative is to close the gaps first, and then whole words couldn't be ignored.
-- **Should a desk that was cut short be refused?** One whose journal has lost its end, as in an unfinished copy, is taken for one that lost power. It starts without those rounds, and can award their names again. Telling the two apart needs a second record of every round, kept elsewhere.
-- **Should a notice name the request that it answers?** It doesn't, and withdrawing a fallback leaves a `waiting` notice just as it was. So a sender can't be sure that such a withdrawal was saved before a crash, and has to send it again.
-- **Is a review about a name, or about one applicant's use of it?** About one applicant's, since a family name or a brand may be allowed only to its owner. Two applicants who list the same name each get a review.
-- **What if a review never gives a verdict?** It's tried again and never counts as a refusal, so those behind it keep waiting until the name is withdrawn.
+- **Should "№" and "µ" count towards mixing alphabets?** They do, since they're read as the Latin "No" and the Greek "μ". So "Ромашка №1" and "µTech" are rejected. Treating them as symbols would need a new edition.
+- **Should a reviewer be able to say that it ran out of room itself?** It can't. One that starts, and then can't start a program of its own, looks like any other that fails, and five such failures can end a run with 3. A lower `--reviews` avoids it.
 
 ## Rules that must always hold
-1. No two awarded names ever clash, under the matching that their desk was started with, even across a crash or a restart.
+1. No two awarded names ever clash, under the matching that their desk was started with, even across a crash or a restart. A desk whose files were cut short is beyond this rule, as README.md says.
 2. Nobody is given a name that someone who applied earlier could still receive, however quick their review was.
 3. I get my highest choice that was approved, unless I withdrew it or it clashes with the award of someone who applied before me. I go without only if that leaves nothing.
 4. I'm never given a name that the reviewer hasn't approved.
@@ -23,8 +15,14 @@ SPEC.md is a brief, so these were decided without the owner.
 8. An update never locks a desk out or changes a decision. The desk goes on matching and accepting names, and its rules, as it did when it was started.
 
 ## Other rules
+- One name, or a whole application, can be withdrawn until it's decided. So an applicant "could still receive" every name of theirs that isn't refused, withdrawn or taken, however far down their list it is.
+- An award can't be given back. Every decision is final, since later ones were built on it.
+- The rules can't change for a desk that has started, because two awarded names might clash under the new ones.
+- A review is about one applicant's use of a name, since a family name or a brand may be allowed only to its owner. Two applicants who list the same name each get a review.
+- A review that never gives a verdict is tried again and never counts as a refusal, so those behind it keep waiting until the name is withdrawn.
+- A notice doesn't name the request that it answers, and withdrawing a fallback leaves a `waiting` notice just as it was. So a sender has to send such a withdrawal again after a crash.
 - An application is rejected whole, and gets no place in line, if its id is blank or belongs to a different application, if it has no names or lists the very same name twice, or if a name has no words that count. So is one with a control character, or an override of text direction, in its id or a name. Failing those, so is one with a name that mixes alphabets, as README.md says.
-- Alphabets are judged before the desk's rules apply, so "Ромашка LLC" mixes them even if "llc" is ignored. A sign that stands for letters counts as those letters, so "Ромашка №1" and "µTech" mix them too.
+- Alphabets are judged before the desk's rules apply, so "Ромашка LLC" mixes them even if "llc" is ignored.
 - The Turkish "ı" matches "i", since both have the capital "I". A symbol such as "+", or an accent with no letter, separates words as punctuation does, so "C++ Lab" clashes with "C Lab".
 - An applicant may list two names that clash with each other, since the reviewer may refuse just one.
 - A name is withdrawn by its exact text. Withdrawing every name makes the application unsuccessful, and the id of a closed application can't be used again.
@@ -38,4 +36,6 @@ SPEC.md is a brief, so these were decided without the owner.
 - After a crash, a start needs room on the disk for a copy of the desk's history. Without it, the worker exits with 1 and sends no notices.
 - A desk is started once its rules are saved. One that was saved without an edition has the first, and is refused if its decisions aren't just those that the first edition gives. A worker that doesn't know a desk's edition exits with 1.
 - One worker at a time can open a desk. A new worker tells everyone who is waiting where they stand.
+- Punctuation that's listed in a spelling is literal, so `["abdul", "abd-al"]` doesn't cover "Abd al".
+- Groups of `same_words` may share their first word.
 - Rules are refused if a word is in two groups of `same_words` that begin with different words, if an entry there isn't one word, or if an entry has nothing to match. These reasons come before README.md's check of spellings as whole names, which takes in all of the rules, `same_words` and `ignored_words` too.

@@ -81,6 +81,12 @@ test "the comparison says whether order and spaces count" (compare: Comparison) 
   expect clash(rules, "Gulf Star", "Gulfstar") == (compare == :letters)
 }
 
+test "listed punctuation is literal, and a spelling doesn't reach across a gap" {
+  expect not clash(Rules { same_spellings: [["abdul", "abd-al"]] }, "Abdul", "Abd al")
+  rules = Rules { same_spellings: [["m", "mm"]], compare: :letters }
+  expect not clash(rules, "Dream Maker", "Dreammaker")
+}
+
 test "a rule that can't be followed is refused" {
   expect Matcher(Rules { same_words: [["a", "b"], ["b", "c"]] }) fails :in_two_groups("b")
   expect Matcher(Rules { same_words: [["fz", "free zone"]] }) fails :not_one_word("free zone")
