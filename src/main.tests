@@ -1,5 +1,4 @@
 // These tests run the real main on a simulated machine, with a reviewer that takes simulated time.
-import arrays
 import random
 import tasks
 import server/scenarios {
@@ -331,7 +330,8 @@ test "an old desk opens again and again, and matches and accepts names as it did
     write_file("rules", shadowed_spellings)
     write_file("desk/journal.0", old_journal.map(record => "\n{record}\n").join(""))
     write_file("desk/journal.1", "\n{"-".repeat(62)}\n")
-    [one, two, three, four, five] = arrays.map([1, 2, 3, 4, 5], number => "echo approved #{number}")
+    [one, two, three, four, five] =
+      List.filled_by(5, at => "echo approved #{at + 1}") else panic("there are five ids")
 
     input = status(one) + status(two) + status(three) + apply(four, ["SØREN", "Soren™"])
     first = run_command(command, input: input)
