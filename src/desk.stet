@@ -15,6 +15,9 @@ pub data Application { id: Text, choices: List<Choice>, outcome: Outcome = :open
 
 pub type Desk {
   pub readonly applications: List<Application> = [],
+  // The positions of the open applications, so that a round's work doesn't grow with the closed
+  // ones. One that's withdrawn stays here until the desk is next settled.
+  pub readonly queue: List<Size> = [],
   // For each key that has been awarded, the position of the application that has it.
   holders: Map<Text, Size> = Map(),
 }
@@ -34,6 +37,7 @@ pub type Desk {
   claim every method { carries_on(old @applications, @applications) }
   // An application starts with nothing reviewed, and only `set_status` changes that.
   claim every method except [set_status] { keeps_statuses(old @applications, @applications) }
+  claim is_queue_of(@applications, @queue)
   // `holders` lists exactly the awards.
   claim every position, application in @applications {
     if award(application) is some(won) { @holders.get(won.key) == position }
@@ -65,6 +69,7 @@ pub fn Desk.add(edit self, id: Str, take choices: List<Choice>) {
   proved require every choice in choices { choice.status is :unreviewed }
   claim @applications == old @applications + [Application { id, choices: old choices }]
 
+  @queue.push(@applications.size)
   @applications.push(Application { id, choices })
 }
 
@@ -94,16 +99,18 @@ pub fn Desk.settle(edit self) -> List<Size> {
 
   var decided = List<Size>()
   var wanted = Set<Text>()  // The keys that the applications passed so far are still in line for.
-  for position in 0..@applications.size {
+  queue = @queue
+  for done, position in queue {
+    invariant @queue == queue
     invariant only_decides(old @applications, @applications)
     invariant carries_on(old @applications, @applications)
     invariant reports(decided, old @applications, @applications)
     invariant every key: Text {
-      wanted.has(key) == is_wanted_before(@applications, position, key)
+      wanted.has(key) == is_wanted_before(@applications, reached(@applications, queue, done), key)
     }
 
     invariant every at, application in @applications {
-      if at < position and application.outcome is :open {
+      if at < reached(@applications, queue, done) and application.outcome is :open {
         has_to_wait(@applications, at, application.choices)
       }
     }
@@ -118,6 +125,7 @@ pub fn Desk.settle(edit self) -> List<Size> {
     }
   }
 
+  @queue = queue.filter(position => @applications[position].outcome is :open)
   decided
 }
 
@@ -165,6 +173,21 @@ fn Desk.close(edit self, position: Size, outcome: Outcome) {
 }
 
 // The terms that the claims use. They call none of the code above.
+
+// The queue is in arrival order, and no open application is missing from it.
+spec fn is_queue_of(line: [Application], queue: [Size]) -> Bool {
+  (every place, position in queue {
+    position < line.size and every ahead in 0..place { queue[ahead] < position }
+  })
+    and every position, application in line {
+      if application.outcome is :open { queue.has(position) }
+    }
+}
+
+// How far along the line a pass has come, once it has done this many of the queue.
+pub spec fn reached(line: [Application], queue: [Size], done: Int) -> Int {
+  if 0 <= done < queue.size { queue[done] } else { line.size }
+}
 
 pub spec fn award(application: Application) -> Choice? {
   if application.outcome is :awarded(rank) { application.choices.get(rank) } else { none }

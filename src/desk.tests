@@ -56,6 +56,16 @@ test "one verdict can push a whole chain onto its fallbacks" {
   expect state.outcomes() == [:awarded(0), :awarded(1), :awarded(1), :unsuccessful]
 }
 
+test "a settled desk's queue has just the open applications" (steps: List<Step>) {
+  var state = Desk()
+  for step in steps {
+    _ = take_step(edit state, step)
+    _ = state.settle()
+    positions = List.filled_by(state.applications.size, at => Size(at))
+    expect state.queue == positions.filter(at => state.applications[at].outcome == :open)
+  }
+}
+
 // A clerk who serves one applicant at a time, once every verdict is known.
 fn one_at_a_time(applications: [Application]) -> List<Outcome> {
   var taken = List<Text>(), outcomes = List<Outcome>()

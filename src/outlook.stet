@@ -1,6 +1,6 @@
 // What's in each open application's way, and which reviews are most worth starting. Nothing here
 // can affect who gets a name.
-import ./desk { Application, Choice, Desk, is_best, is_lost, is_settled, is_wanted_before }
+import ./desk { Application, Choice, Desk, is_best, is_lost, is_settled, is_wanted_before, reached }
 
 pub type Obstacle =
   | review            // The name's review hasn't ended.
@@ -41,21 +41,22 @@ pub fn Outlook.of(state: Desk) -> Outlook {
 
   spec line = state.applications
   var waits = Map<Size, Wait>(), reviews = List<(Int, ChoiceId)>(), rivals = Map<Str, Rivals>()
-  for position, application in state.applications {
+  for done, position in state.queue {
     // The applications passed so far have their waits and reviews.
-    invariant are_true_up_to(position, line, waits)
-    invariant are_listed_up_to(position, 0, line, reviews)
+    invariant are_true_up_to(reached(line, state.queue, done), line, waits)
+    invariant are_listed_up_to(reached(line, state.queue, done), 0, line, reviews)
 
     // `rivals` knows which keys they could still receive.
     invariant every key: Str {
-      has_rival(rivals, key) == is_live_before(line, position, key)
+      has_rival(rivals, key) == is_live_before(line, reached(line, state.queue, done), key)
     }
 
     // It also knows which of those are someone's best choice.
     invariant every key: Str {
-      has_best_rival(rivals, key) == is_best_before(line, position, key)
+      has_best_rival(rivals, key) == is_best_before(line, reached(line, state.queue, done), key)
     }
 
+    application = state.applications[position]
     if application.outcome is not :open { continue }
     var live_above = 0
     for rank, choice in application.choices {
