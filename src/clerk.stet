@@ -2,11 +2,11 @@
 // rounds: it takes in whatever has happened, and then settles the desk once.
 import json
 import ./desk {
-  Application, Choice, Desk, Outcome, Status, carries_on, is_settled, is_taken_before, only_decides,
-  only_marks, only_withdraws,
+  Application, Choice, Desk, Outcome, Status, carries_on, has_won, is_settled, is_taken_for,
+  only_decides, only_marks, only_withdraws,
 }
 import ./messages {
-  Applicant, Awarded, Form, Notice, PassedOver, Rejected, Request, Unsuccessful, Waiting,
+  Applicant, Awarded, Form, Notice, OneName, PassedOver, Rejected, Request, Unsuccessful, Waiting,
 }
 import ./names { Matcher }
 import ./outlook { ChoiceId, Outlook, Wait, are_true_up_to, could_matter, is_true_wait }
@@ -196,7 +196,9 @@ pub fn Clerk.catch_up(edit self, history: [Changes]) -> Bool {
 pub fn Clerk.repeat_notices(edit self, changes: Changes) {
   for decision in changes.decisions { @due.add(decision.position) }
   for event in changes.events {
-    if event is :request(:withdraw(applicant)) { @due.add(@positions[applicant.id]) }
+    if event is :request(request) and request is :withdraw(_) | :register(_) {
+      @due.add(@positions[request.id()])
+    }
   }
 }
 
@@ -230,6 +232,7 @@ fn Clerk.carry_out(edit self, request: Request) {
     :withdraw(applicant) => @withdraw(@position_of(applicant.id))
     :withdraw_name(one) => @withdraw_name(@position_of(one.id), one.name)
     :status(_) => false
+    :register(one) => @register(one)
   }
 
   if is_change { @events.push(:request(request)) }
@@ -245,15 +248,11 @@ fn Clerk.apply(edit self, form: Form) -> Bool {
   claim if not (old @positions).has(form.id) { succeeds == is_acceptable(form, @matcher) }
 
   if @positions.get(form.id) is some(position) {
-    if @state.applications[position].choices.map(choice => choice.name) == form.names {
-      return false
-    }
-
-    fail Rejection { reason: "another application has this id" }
+    check_is_repeat(@state.applications[position], form.names, is_registration: false)
+    return false
   }
 
-  if form.id.is_blank() { fail Rejection { reason: "the id is blank" } }
-  check_characters(form.id)
+  check_id(form.id)
   if form.names.is_empty() { fail Rejection { reason: "there are no names" } }
   if Set.of(form.names).size < form.names.size {
     fail Rejection { reason: "a name is listed twice" }
@@ -267,6 +266,40 @@ fn Clerk.apply(edit self, form: Form) -> Bool {
   @positions[form.id] = @state.applications.size
   @state.add(form.id, choices)
   true
+}
+
+fn Clerk.register(edit self, one: OneName) -> Bool {
+  // A new registration is turned away only for the reasons in README.md.
+  claim if not (old @positions).has(one.id) {
+    succeeds == is_registrable(one, @matcher, old @state.applications)
+  }
+
+  if @positions.get(one.id) is some(position) {
+    check_is_repeat(@state.applications[position], [one.name], is_registration: true)
+    return false
+  }
+
+  check_id(one.id)
+  choice = @choice(one.name)
+  if @state.is_awarded(choice.key) {
+    fail Rejection { reason: "{json.quote(one.name)} clashes with an award" }
+  }
+
+  @positions[one.id] = @state.applications.size
+  @state.register(one.id, choice)
+  true
+}
+
+fn check_is_repeat(first: Application, sent_names: [Text], is_registration: Bool) {
+  if (first.outcome is :registered) != is_registration
+      or first.choices.map(choice => choice.name) != sent_names {
+    fail Rejection { reason: "another application has this id" }
+  }
+}
+
+fn check_id(id: Str) {
+  if id.is_blank() { fail Rejection { reason: "the id is blank" } }
+  check_characters(id)
 }
 
 fn Clerk.choice(self, name: Str) -> Choice {
@@ -304,6 +337,9 @@ fn Clerk.withdraw(edit self, position: Size) -> Bool {
 
 fn Clerk.withdraw_name(edit self, position: Size, name: Str) -> Bool {
   application = @state.applications[position]
+
+  // A registration is closed, whichever name is sent.
+  if application.outcome is :registered { check_open(application) }
   rank = application.choices.find_where(choice => choice.name == name)
     else fail Rejection { reason: "the application doesn't list {json.quote(name)}" }
   if application.choices[rank].is_ruled_out() { return false }
@@ -332,6 +368,7 @@ fn Clerk.notice(self, position: Size) -> Notice {
     }
     :unsuccessful => :unsuccessful(Unsuccessful { id, passed_over: choices.map(why_lost) })
     :withdrawn => :withdrawn(Applicant { id })
+    :registered => :registered(OneName { id, name: choices[0].name })
   }
 }
 
@@ -350,7 +387,8 @@ fn why_lost(choice: Choice) -> PassedOver {
 spec fn is_carried_out(request: Request, before: [Application], after: [Application]) -> Bool {
   match request {
     :apply(form) => if any was in before { was.id == form.id } {
-      after == before and any was in before { is_as_sent(was, form) }
+      after == before
+        and any was in before { is_as_sent(was, form) and was.outcome is not :registered }
     } else {
       after.size == before.size + 1
         and after[..before.size] == before
@@ -371,6 +409,13 @@ spec fn is_carried_out(request: Request, before: [Application], after: [Applicat
       }
     }
     :status(_) => after == before
+    :register(one) => if any was in before { was.id == one.id } {
+      after == before and any was in before { is_registration_of(was, one) }
+    } else {
+      after.size == before.size + 1
+        and after[..before.size] == before
+        and is_registration_of(after[before.size], one)
+    }
   }
 }
 
@@ -378,6 +423,20 @@ spec fn is_as_sent(application: Application, form: Form) -> Bool {
   application.id == form.id
     and application.choices.size == form.names.size
     and every rank, name in form.names { application.choices[rank].name == name }
+}
+
+spec fn is_registration_of(application: Application, one: OneName) -> Bool {
+  application.id == one.id
+    and application.outcome is :registered
+    and application.choices.get(0)?.name == one.name
+}
+
+spec fn is_registrable(one: OneName, matcher: Matcher, line: [Application]) -> Bool {
+  not one.id.is_blank()
+    and is_printable(one.id)
+    and is_printable(one.name)
+    and matcher.key(one.name) is some(key)
+    and every application in line { not has_won(application, key) }
 }
 
 spec fn is_acceptable(form: Form, matcher: Matcher) -> Bool {
@@ -453,6 +512,7 @@ spec fn is_true(notice: Notice, line: [Application], position: Int) -> Bool {
       and outcome is :unsuccessful
       and explains(told.passed_over, choices, line, position)
     :withdrawn(told) => told.id == id and outcome is :withdrawn
+    :registered(told) => is_registration_of(line[position], told)
     :rejected(_) => false
   }
 }
@@ -467,7 +527,7 @@ spec fn explains(
     losses[rank].name == choice.name and match losses[rank].why {
       :refused => choice.status is :refused(reason) and (losses[rank].reason else "") == reason
       :withdrawn => choice.status is :withdrawn
-      :taken => is_taken_before(line, position, choice.key)
+      :taken => is_taken_for(line, position, choice.key)
     }
   }
 }

@@ -1,6 +1,5 @@
 import random { Rng }
 import unicode
-import ./messages { OneName }
 import ./plain_clerk { PlainClerk, all_names }
 
 const rules = names.Rules { same_spellings: [["u", "oo", "ou"]], ignored_words: ["llc"] }
@@ -187,11 +186,12 @@ test "a history that would now end differently is refused" {
 fn draw_request(edit rng: Rng, sent: [Request]) -> Request {
   id = "{rng.below(8)}"
   names = List.filled_by(1 + rng.below(3), _ => all_names[rng.below(all_names.size)])
-  match rng.below(12) {
+  match rng.below(13) {
     0 => :withdraw(Applicant { id })
     1 => :status(Applicant { id })
     2 | 3 => rng.choice(sent) else :status(Applicant { id })
     4..=7 => :withdraw_name(OneName { id, name: names[0] })
+    8 => :register(OneName { id, name: names[0] })
     else => :apply(Form { id, names })
   }
 }
@@ -250,4 +250,68 @@ test "a withdrawal wins over an approval that arrives with it" {
 test "a blank line gets no answer" {
   var clerk = Clerk(Matcher(rules))
   expect clerk.ask(each("", " \t", "\r")).is_empty()
+}
+
+const noor = `{"type":"register","id":"L-7","name":"Noor LLC"}`
+const noor_is_registered = `{"type":"registered","id":"L-7","name":"Noor LLC"}`
+
+test "a registration takes a name from those who applied earlier, even as it's approved" {
+  var clerk = with_amal_and_badr()
+  _ = clerk.tell(0, 0, :refused(""))
+  is_approved_first = each(false, true)
+  if is_approved_first { clerk.hear(ChoiceId { position: 0, rank: 1 }, :approved) }
+  clerk.read_line(1, noor)
+  if not is_approved_first { clerk.hear(ChoiceId { position: 0, rank: 1 }, :approved) }
+  round = clerk.finish_round()
+  expect round.notices.map(notice => json.encode(notice)) == [
+    `{"type":"unsuccessful","id":"amal","passed_over":[{"name":"Falcon","why":"refused"},{"name":"Noor","why":"taken"}]}`,
+    `{"type":"waiting","id":"badr","name":"Oasis","obstacles":["review"],"passed_over":[{"name":"Nour LLC","why":"taken"}]}`,
+    noor_is_registered,
+  ]
+  expect round.reviews == [ChoiceId { position: 1, rank: 1 }]
+}
+
+test "a registration may be repeated, clash with another or mix alphabets" {
+  var clerk = Clerk(Matcher(rules, each(names.Edition.all)))
+  _ = clerk.ask(noor)
+  line = each(
+    noor,
+    `{"type":"register","id":"L-8","name":"Nur"}`,
+    `{"type":"register","id":"L-9","name":"Ромашка LLC"}`,
+  )
+  expect clerk.ask(line) == [line.replace("register", "registered")]
+}
+
+test "a wrong registration, or a withdrawal of one, is rejected for its first fault" {
+  (line, reason) = each(
+    (`{"type":"register","id":"L-7","name":"Noor"}`, "another application has this id"),
+    (`{"type":"register","id":"L-7","name":"LLC"}`, "another application has this id"),
+    (`{"type":"register","id":"dana","name":"Pearl"}`, "another application has this id"),
+    (`{"type":"apply","id":"L-7","names":["Noor LLC"]}`, "another application has this id"),
+    (`{"type":"register","id":" ","name":"Pearl"}`, "the id is blank"),
+    (`{"type":"register","id":"x\n","name":"LLC"}`, `"x\n" has a control character`),
+    (`{"type":"register","id":"x","name":"Pearl\n"}`, `"Pearl\n" has a control character`),
+    (`{"type":"register","id":"x","name":"LLC"}`, `"LLC" has no words that count`),
+    (`{"type":"register","id":"x","name":"PEARL llc"}`, `"PEARL llc" clashes with an award`),
+    (`{"type":"withdraw","id":"L-7"}`, "the application is closed"),
+    (`{"type":"withdraw_name","id":"L-7","name":"Noor LLC"}`, "the application is closed"),
+    (`{"type":"withdraw_name","id":"L-7","name":"Oasis"}`, "the application is closed"),
+  )
+  var clerk = Clerk(Matcher(rules))
+  _ = clerk.ask(`{"type":"apply","id":"dana","names":["Pearl"]}`)
+  _ = clerk.tell(0, 0, :approved)
+  _ = clerk.ask(noor)
+  before = copy clerk.state.applications
+  clerk.read_line(7, line)
+  [:rejected(rejected)] = clerk.finish_round().notices else panic("expected one rejection")
+  expect rejected.reason == reason and clerk.state.applications == before
+}
+
+test "a new clerk repeats the notice of a registration" {
+  var clerk = Clerk(Matcher(rules)), next = Clerk(Matcher(rules))
+  clerk.read_line(1, noor)
+  changes = clerk.finish_round().changes
+  expect next.catch_up([changes])
+  next.repeat_notices(changes)
+  expect next.news() == [noor_is_registered]
 }

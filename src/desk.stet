@@ -3,13 +3,16 @@
 //
 // An application's position is its place in arrival order, and a choice's rank is its place in the
 // applicant's list. Both count from 0. Two choices clash if they have the same key.
+//
+// A registration has a place in line too, as an application that's closed from the start and whose
+// only choice is the registered name.
 
 pub data Choice { name: Text, key: Text, status: Status = :unreviewed }
 
 // A delayed choice is one whose review has failed to give a verdict, and is being tried again.
 pub type Status = unreviewed | delayed | approved | refused(reason: Text) | withdrawn
 
-pub type Outcome = open | awarded(rank: Size) | unsuccessful | withdrawn
+pub type Outcome = open | awarded(rank: Size) | unsuccessful | withdrawn | registered
 
 pub data Application { id: Text, choices: List<Choice>, outcome: Outcome = :open }
 
@@ -19,11 +22,12 @@ pub type Desk {
   // ones. One that's withdrawn stays here until the desk is next settled.
   pub readonly queue: List<Size> = [],
   // For each key that has been awarded, the position of the application that has it.
-  holders: Map<Text, Size> = Map(),
+  awards: Map<Text, Size> = Map(),
+  registered: Set<Text> = Set(),
 }
-  // No two awarded names clash.
+  // An award clashes with no other award, and with no registration.
   claim every position, application in @applications {
-    if award(application) is some(won) { not is_taken_before(@applications, position, won.key) }
+    if award(application) is some(won) { not is_taken_for(@applications, position, won.key) }
   }
   // Nobody has a name that an earlier applicant could still receive.
   claim every position, application in @applications {
@@ -38,12 +42,18 @@ pub type Desk {
   // An application starts with nothing reviewed, and only `set_status` changes that.
   claim every method except [set_status] { keeps_statuses(old @applications, @applications) }
   claim is_queue_of(@applications, @queue)
-  // `holders` lists exactly the awards.
+  // `awards` lists exactly the awards, and `registered` the registrations.
   claim every position, application in @applications {
-    if award(application) is some(won) { @holders.get(won.key) == position }
+    if award(application) is some(won) { @awards.get(won.key) == position }
   }
-  claim every key, position in @holders {
+  claim every key, position in @awards {
     position < @applications.size and has_won(@applications[position], key)
+  }
+  claim every key: Text {
+    @registered.has(key) == any application in @applications { has_registered(application, key) }
+  }
+  claim every application in @applications {
+    if application.outcome is :registered { application.choices.size == 1 }
   }
 
 pub fn Desk.new() -> Desk { Desk {} }
@@ -61,7 +71,13 @@ pub fn Desk.is_live(self, choice: Choice) -> Bool {
     }
   }
 
-  not choice.is_ruled_out() and not @holders.has(choice.key)
+  not choice.is_ruled_out() and not @awards.has(choice.key) and not @registered.has(choice.key)
+}
+
+pub fn Desk.is_awarded(self, key: Str) -> Bool {
+  claim result == any application in @applications { has_won(application, key) }
+
+  @awards.has(key)
 }
 
 // Puts an application at the back of the line.
@@ -71,6 +87,16 @@ pub fn Desk.add(edit self, id: Str, take choices: List<Choice>) {
 
   @queue.push(@applications.size)
   @applications.push(Application { id, choices })
+}
+
+// Records an existing company's name, which is then taken for every open application.
+pub fn Desk.register(edit self, id: Str, take choice: Choice) {
+  proved require choice.status is :unreviewed and not @is_awarded(choice.key)
+  claim @applications
+    == old @applications + [Application { id, choices: [old choice], outcome: :registered }]
+
+  @registered.add(choice.key)
+  @applications.push(Application { id, choices: [choice], outcome: :registered })
 }
 
 pub fn Desk.set_status(edit self, position: Size, rank: Size, take status: Status) {
@@ -166,7 +192,7 @@ fn Desk.close(edit self, position: Size, outcome: Outcome) {
   proved require @may_close(position, outcome)
 
   if outcome is :awarded(rank) {
-    @holders[@applications[position].choices[rank].key] = position
+    @awards[@applications[position].choices[rank].key] = position
   }
 
   @applications[position].outcome = outcome
@@ -193,8 +219,12 @@ pub spec fn award(application: Application) -> Choice? {
   if application.outcome is :awarded(rank) { application.choices.get(rank) } else { none }
 }
 
-spec fn has_won(application: Application, key: Text) -> Bool {
+pub spec fn has_won(application: Application, key: Text) -> Bool {
   award(application) is some(won) and won.key == key
+}
+
+spec fn has_registered(application: Application, key: Text) -> Bool {
+  application.outcome is :registered and application.choices.get(0)?.key == key
 }
 
 pub spec fn is_in_play(choice: Choice) -> Bool {
@@ -205,8 +235,10 @@ spec fn lists(choices: [Choice], key: Text) -> Bool {
   any choice in choices { is_in_play(choice) and choice.key == key }
 }
 
-pub spec fn is_taken_before(line: [Application], position: Int, key: Text) -> Bool {
-  any earlier, other in line { earlier < position and has_won(other, key) }
+pub spec fn is_taken_for(line: [Application], position: Int, key: Text) -> Bool {
+  any at, other in line {
+    has_registered(other, key) or (at < position and has_won(other, key))
+  }
 }
 
 pub spec fn is_wanted_before(line: [Application], position: Int, key: Text) -> Bool {
@@ -217,7 +249,7 @@ pub spec fn is_wanted_before(line: [Application], position: Int, key: Text) -> B
 
 // The only fair reasons to pass over a choice.
 pub spec fn is_lost(line: [Application], position: Int, choice: Choice) -> Bool {
-  not is_in_play(choice) or is_taken_before(line, position, choice.key)
+  not is_in_play(choice) or is_taken_for(line, position, choice.key)
 }
 
 pub spec fn is_best(line: [Application], position: Int, choices: [Choice], rank: Int) -> Bool {
@@ -235,7 +267,7 @@ spec fn is_deserved(
   match outcome {
     :awarded(rank) => is_best(line, position, choices, rank) and choices[rank].status is :approved
     :unsuccessful => every choice in choices { is_lost(line, position, choice) }
-    :open | :withdrawn => true
+    :open | :withdrawn | :registered => true
   }
 }
 
@@ -258,7 +290,7 @@ spec fn Desk.may_close(self, position: Int, outcome: Outcome) -> Bool {
   is_deserved(@applications, position, application.choices, outcome) and match outcome {
     :awarded(rank) => not is_wanted_before(@applications, position, application.choices[rank].key)
     :unsuccessful => true
-    :open | :withdrawn => false
+    :open | :withdrawn | :registered => false
   }
 }
 

@@ -2,7 +2,12 @@
 import json { Json }
 import ./outlook { Obstacle }
 
-pub type Request = apply(Form) | withdraw(Applicant) | withdraw_name(OneName) | status(Applicant)
+pub type Request =
+  | apply(Form)
+  | withdraw(Applicant)
+  | withdraw_name(OneName)
+  | status(Applicant)
+  | register(OneName)
 
 pub data Form { id: Text, names: List<Text> }
 pub data Applicant { id: Text }
@@ -16,6 +21,7 @@ pub type Notice =
   | awarded(Awarded)
   | unsuccessful(Unsuccessful)
   | withdrawn(Applicant)
+  | registered(OneName)
   | rejected(Rejected)
 
 pub data Waiting { id: Text, name: Text, obstacles: List<Obstacle>, passed_over: List<PassedOver> }
@@ -32,6 +38,6 @@ pub fn Request.id(self) -> Str {
   match self {
     :apply(form) => form.id
     :withdraw(applicant) | :status(applicant) => applicant.id
-    :withdraw_name(one) => one.id
+    :withdraw_name(one) | :register(one) => one.id
   }
 }

@@ -1,14 +1,16 @@
 // A plain version of the clerk, written from README.md and NOTES.md. It keeps only what was asked
 // and what the reviewer said, and works out everyone's standing from the start each time.
 import ./clerk { Verdict }
-import ./messages { Applicant, Awarded, Form, Notice, PassedOver, Request, Unsuccessful, Waiting }
+import ./messages {
+  Applicant, Awarded, Form, Notice, OneName, PassedOver, Request, Unsuccessful, Waiting,
+}
 import ./outlook { ChoiceId, Obstacle }
 
 // Names clash if they begin with the same letter, once "LLC" and spellings are dealt with.
 pub const all_names: List<Text> = ["Noor", "Nour LLC", "Oasis", "OASIS", "Pearl", "Falcon"]
 
 data Entry { name: Text, verdict: Verdict? = none, is_withdrawn: Bool = false }
-data File { id: Text, entries: List<Entry>, is_withdrawn: Bool = false }
+data File { id: Text, entries: List<Entry>, is_withdrawn: Bool = false, registered: Text? = none }
 
 pub type PlainClerk {
   files: List<File> = [],
@@ -21,7 +23,9 @@ pub fn PlainClerk.new() -> PlainClerk { PlainClerk {} }
 fn Entry.is_out(self) -> Bool { @is_withdrawn or @verdict is some(:refused(_)) }
 
 fn PlainClerk.is_open(self, position: Size) -> Bool {
-  not @files[position].is_withdrawn and @standings.get(position) is none | some(:waiting(_))
+  not @files[position].is_withdrawn
+    and @files[position].registered is none
+    and @standings.get(position) is none | some(:waiting(_))
 }
 
 // Returns false if the request is rejected.
@@ -29,6 +33,14 @@ pub fn PlainClerk.accepts(edit self, request: Request) -> Bool {
   if request is :apply(form) and not @files.any(file => file.id == form.id) {
     if form.names.is_empty() or Set.of(form.names).size < form.names.size { return false }
     @files.push(File { id: form.id, entries: form.names.map(name => Entry { name }) })
+  }
+
+  if request is :register(one) and not @files.any(file => file.id == one.id) {
+    if @standings.any(standing => standing is :awarded(won) and won.name[0] == one.name[0]) {
+      return false
+    }
+
+    @files.push(File { id: one.id, entries: [], registered: one.name })
   }
 
   position = @files.find_where(file => file.id == request.id()) else return false
@@ -48,6 +60,7 @@ pub fn PlainClerk.accepts(edit self, request: Request) -> Bool {
       }
     }
     :status(_) => {}
+    :register(one) => if file.registered != one.name { return false }
   }
 
   @asked.add(position)
@@ -61,7 +74,8 @@ pub fn PlainClerk.hear(edit self, id: ChoiceId, verdict: Verdict) {
 }
 
 pub fn PlainClerk.finish_round(edit self) -> List<Notice> {
-  var notices = List<Notice>(), standings = List<Notice>(), line = Line {}
+  var notices = List<Notice>(), standings = List<Notice>()
+  var line = Line { taken: @files.filter_map(file => file.registered?.get(0)) }
   for position, file in @files {
     standing = line.serve(file)
     if @asked.has(position) or @standings.get(position) != standing { notices.push(standing) }
@@ -78,6 +92,7 @@ data Line { taken: List<u8> = [], best: List<u8> = [], wanted: List<u8> = [] }
 
 fn Line.serve(edit self, file: File) -> Notice {
   id = file.id
+  if file.registered is some(name) { return :registered(OneName { id, name }) }
   if file.is_withdrawn { return :withdrawn(Applicant { id }) }
   left = file.entries.filter(entry => not entry.is_out() and not @taken.has(entry.name[0]))
   best = left.first()
