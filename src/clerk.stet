@@ -2,8 +2,8 @@
 // rounds: it takes in whatever has happened, and then settles the desk once.
 import json
 import ./desk {
-  Application, Choice, Desk, Outcome, Status, carries_on, has_won, is_settled, is_taken_for,
-  only_decides, only_marks, only_withdraws,
+  Application, Choice, Desk, Outcome, Status, carries_on, given, holds_award, is_settled,
+  is_taken_for, only_decides, only_marks, only_releases, only_withdraws,
 }
 import ./messages {
   Applicant, Awarded, Form, Notice, OneName, PassedOver, Rejected, Request, Unsuccessful, Waiting,
@@ -164,7 +164,8 @@ pub fn Clerk.finish_round(edit self) -> Round {
 }
 
 // Goes through earlier rounds again, and returns whether that leads to the same decisions. The
-// desk is only settled at the end, which decides the same, and keeps a long history quick.
+// desk is only settled at the end, and before a round that gives back an award that it hasn't made
+// yet. That decides the same, and keeps a long history quick.
 pub fn Clerk.catch_up(edit self, history: [Changes]) -> Bool {
   claim verdicts_come_from(history, old @state.applications, @state.applications)
 
@@ -174,6 +175,8 @@ pub fn Clerk.catch_up(edit self, history: [Changes]) -> Bool {
   }
 
   for changes in history {
+    // Partway through a round, settling could award a name that the rest of the round takes away.
+    if changes.events.any(event => @releases_undecided(event)) { _ = @state.settle() }
     for event in changes.events {
       match event {
         :request(request) => @carry_out(request) catch _ { return false }
@@ -187,16 +190,36 @@ pub fn Clerk.catch_up(edit self, history: [Changes]) -> Bool {
 
   @events.clear()
   @due.clear()
-  @settle()
+  _ = @state.settle()
+  @all_decisions()
     == history.flat_map(changes => changes.decisions).sorted_by(decision => decision.position)
 }
 
-// Makes the next round tell everyone whom these changes may have closed. It tells those who are
-// still waiting anyway, since a new clerk has told them nothing.
+fn Clerk.releases_undecided(self, event: Event) -> Bool {
+  event is :request(:release(applicant))
+    and @positions.get(applicant.id) is some(position)
+    and @state.applications[position].outcome is :open
+}
+
+fn Clerk.all_decisions(self) -> List<Decision> {
+  claim are_in_force(result, @state.applications)
+
+  var decisions = List<Decision>()
+  for position, application in @state.applications {
+    if application.outcome is :awarded(_) | :unsuccessful {
+      decisions.push(Decision { position, outcome: application.outcome })
+    }
+  }
+
+  decisions
+}
+
+// Makes the next round tell everyone whom these changes may have closed or released. It tells those
+// who are still waiting anyway, since a new clerk has told them nothing.
 pub fn Clerk.repeat_notices(edit self, changes: Changes) {
   for decision in changes.decisions { @due.add(decision.position) }
   for event in changes.events {
-    if event is :request(request) and request is :withdraw(_) | :register(_) {
+    if event is :request(request) and request is :withdraw(_) | :register(_) | :release(_) {
       @due.add(@positions[request.id()])
     }
   }
@@ -233,6 +256,7 @@ fn Clerk.carry_out(edit self, request: Request) {
     :withdraw_name(one) => @withdraw_name(@position_of(one.id), one.name)
     :status(_) => false
     :register(one) => @register(one)
+    :release(applicant) => @release(@position_of(applicant.id))
   }
 
   if is_change { @events.push(:request(request)) }
@@ -348,6 +372,16 @@ fn Clerk.withdraw_name(edit self, position: Size, name: Str) -> Bool {
   true
 }
 
+fn Clerk.release(edit self, position: Size) -> Bool {
+  claim succeeds == (given((old @state.applications)[position]) is not none)
+
+  application = @state.applications[position]
+  if application.granted() is none { fail Rejection { reason: "this id holds no name" } }
+  if application.released_at is not none { return false }
+  @state.release(position)
+  true
+}
+
 fn check_open(application: Application) {
   if application.outcome is not :open { fail Rejection { reason: "the application is closed" } }
 }
@@ -356,7 +390,12 @@ fn Clerk.notice(self, position: Size) -> Notice {
   proved require are_true_up_to(@state.applications.size, @state.applications, @told)
   claim is_true(result, @state.applications, position)
 
-  Application { id, choices, outcome } = @state.applications[position]
+  application = @state.applications[position]
+  Application { id, choices, outcome, released_at } = application
+  if released_at is not none and application.granted() is some(choice) {
+    return :released(OneName { id, name: choice.name })
+  }
+
   match outcome {
     :open => {
       Wait { rank, obstacles } = @told[position]
@@ -415,6 +454,11 @@ spec fn is_carried_out(request: Request, before: [Application], after: [Applicat
       after.size == before.size + 1
         and after[..before.size] == before
         and is_registration_of(after[before.size], one)
+        and after[before.size].released_at is none
+    }
+    :release(applicant) => any at, was in before {
+      was.id == applicant.id
+        and if was.released_at is none { only_releases(before, after, at) } else { after == before }
     }
   }
 }
@@ -436,7 +480,7 @@ spec fn is_registrable(one: OneName, matcher: Matcher, line: [Application]) -> B
     and is_printable(one.id)
     and is_printable(one.name)
     and matcher.key(one.name) is some(key)
-    and every application in line { not has_won(application, key) }
+    and every application in line { not holds_award(application, key) }
 }
 
 spec fn is_acceptable(form: Form, matcher: Matcher) -> Bool {
@@ -496,7 +540,8 @@ spec fn has_verdict(history: [Changes], position: Int, rank: Int, status: Status
 
 // The notice gives the standing of the application at this position, and has only its own names.
 spec fn is_true(notice: Notice, line: [Application], position: Int) -> Bool {
-  Application { id, choices, outcome } = line.get(position) else return false
+  Application { id, choices, outcome, released_at } = line.get(position) else return false
+  if (notice is :released(_)) != (released_at is not none) { return false }
   match notice {
     :waiting(told) => told.id == id and outcome is :open and any rank, choice in choices {
       told.name == choice.name
@@ -513,6 +558,7 @@ spec fn is_true(notice: Notice, line: [Application], position: Int) -> Bool {
       and explains(told.passed_over, choices, line, position)
     :withdrawn(told) => told.id == id and outcome is :withdrawn
     :registered(told) => is_registration_of(line[position], told)
+    :released(told) => told.id == id and given(line[position])?.name == told.name
     :rejected(_) => false
   }
 }

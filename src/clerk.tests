@@ -183,15 +183,16 @@ test "a history that would now end differently is refused" {
   expect not stricter.catch_up([clerk.finish_round().changes])
 }
 
-fn draw_request(edit rng: Rng, sent: [Request]) -> Request {
-  id = "{rng.below(8)}"
+fn draw_request(edit rng: Rng, sent: [Request], id_count: Int) -> Request {
+  id = "{rng.below(id_count)}"
   names = List.filled_by(1 + rng.below(3), _ => all_names[rng.below(all_names.size)])
-  match rng.below(13) {
+  match rng.below(16) {
     0 => :withdraw(Applicant { id })
     1 => :status(Applicant { id })
     2 | 3 => rng.choice(sent) else :status(Applicant { id })
     4..=7 => :withdraw_name(OneName { id, name: names[0] })
     8 => :register(OneName { id, name: names[0] })
+    9..=11 => :release(Applicant { id })
     else => :apply(Form { id, names })
   }
 }
@@ -207,7 +208,8 @@ fn draw_verdict(edit rng: Rng) -> Verdict {
 test "drawn rounds get a plain clerk's notices, with restarts in between" (seed: u64) {
   var rng = random.new(seed), clerk = Clerk(Matcher(rules)), plain = PlainClerk()
   var history = List<Changes>(), sent = List<Request>(), under_way = List<ChoiceId>()
-  for _ in 0..25 {
+  has_late_arrivals = each(false, true)  // Some come long after names have been released.
+  for count in 1..=25 {
     var rejected = List<(Int, Text?)>()
     for number in 0..rng.below(5) {
       if rng.below(2) == 0 and rng.choice(under_way) is some(id) {
@@ -215,7 +217,7 @@ test "drawn rounds get a plain clerk's notices, with restarts in between" (seed:
         clerk.hear(id, verdict)
         plain.hear(id, verdict)
       } else {
-        request = draw_request(edit rng, sent)
+        request = draw_request(edit rng, sent, if has_late_arrivals { count } else { 8 })
         clerk.read_line(number, json.encode(request))
         if not plain.accepts(request) { rejected.push((number, request.id())) }
         sent.push(request)
@@ -307,11 +309,64 @@ test "a wrong registration, or a withdrawal of one, is rejected for its first fa
   expect rejected.reason == reason and clerk.state.applications == before
 }
 
-test "a new clerk repeats the notice of a registration" {
-  var clerk = Clerk(Matcher(rules)), next = Clerk(Matcher(rules))
-  clerk.read_line(1, noor)
-  changes = clerk.finish_round().changes
-  expect next.catch_up([changes])
-  next.repeat_notices(changes)
-  expect next.news() == [noor_is_registered]
+fn release(id: Str) -> Text { json.encode(Request.release(Applicant { id })) }
+
+const noor_is_released = `{"type":"released","id":"L-7","name":"Noor LLC"}`
+
+test "a new clerk repeats the notice of a registration or a release" {
+  var clerk = Clerk(Matcher(rules)), history = List<Changes>()
+  for (line, notice) in [(noor, noor_is_registered), (release("L-7")[..], noor_is_released)] {
+    clerk.read_line(1, line)
+    history.push(clerk.finish_round().changes)
+    var next = Clerk(Matcher(rules))
+    expect next.catch_up(history)
+    next.repeat_notices(history[history.size - 1])
+    expect next.news() == [notice]
+  }
+}
+
+test "a released name stays taken for an earlier applicant, who holds nobody up for it" {
+  var clerk = Clerk(Matcher(rules))
+  for line in [amal, noor, release("L-7"), badr] { clerk.read_line(1, line) }
+  round = clerk.finish_round()
+  expect round.notices.size == 3 and json.encode(round.notices[1]) == noor_is_released
+  expect not round.reviews.has(ChoiceId { position: 0, rank: 1 })
+  expect clerk.tell(2, 0, :approved)
+    == [`{"type":"awarded","id":"badr","name":"Nour LLC","passed_over":[]}`]
+
+  _ = clerk.ask(release("badr"))
+  _ = clerk.tell(0, 1, :approved)
+  expect clerk.tell(0, 0, :refused("")) == [
+    `{"type":"unsuccessful","id":"amal","passed_over":[{"name":"Falcon","why":"refused"},{"name":"Noor","why":"taken"}]}`,
+  ]
+}
+
+test "a repeated release doesn't take the name from someone who applied after the first" {
+  var clerk = Clerk(Matcher(rules))
+  for line in [noor, release("L-7"), badr] { _ = clerk.ask(line) }
+  expect clerk.ask(each(noor, release("L-7"))) == [noor_is_released]
+  expect clerk.tell(1, 0, :approved)[0].starts_with(`{"type":"awarded","id":"badr","name":"Nour`)
+}
+
+test "a release that arrives with its own approval is too early" {
+  var clerk = with_amal_and_badr()
+  clerk.hear(ChoiceId { position: 0, rank: 0 }, :approved)
+  expect clerk.ask(release("amal"))[..2] == [
+    `{"type":"rejected","line":1,"id":"amal","reason":"this id holds no name"}`,
+    `{"type":"awarded","id":"amal","name":"Falcon","passed_over":[]}`,
+  ]
+}
+
+test "catching up on a release doesn't award a name that its round then registered" {
+  var clerk = with_amal_and_badr(), next = with_amal_and_badr()
+  clerk.hear(ChoiceId { position: 0, rank: 0 }, :approved)
+  first = clerk.finish_round().changes
+  clerk.hear(ChoiceId { position: 1, rank: 0 }, :approved)
+  for line in [release("amal")[..], noor, `{"type":"register","id":"L-8","name":"Falcon"}`] {
+    clerk.read_line(1, line)
+  }
+
+  second = clerk.finish_round().changes
+  expect second.events.size == 4 and next.catch_up([first, second])
+  expect next.state.applications == clerk.state.applications
 }

@@ -14,20 +14,30 @@ pub type Status = unreviewed | delayed | approved | refused(reason: Text) | with
 
 pub type Outcome = open | awarded(rank: Size) | unsuccessful | withdrawn | registered
 
-pub data Application { id: Text, choices: List<Choice>, outcome: Outcome = :open }
+pub data Application {
+  id: Text,
+  choices: List<Choice>,
+  outcome: Outcome = :open,
+  // Once its name is released, the position of the first application to arrive after that.
+  released_at: Size? = none,
+}
 
 pub type Desk {
   pub readonly applications: List<Application> = [],
   // The positions of the open applications, so that a round's work doesn't grow with the closed
   // ones. One that's withdrawn stays here until the desk is next settled.
   pub readonly queue: List<Size> = [],
-  // For each key that has been awarded, the position of the application that has it.
-  awards: Map<Text, Size> = Map(),
-  registered: Set<Text> = Set(),
+  awards: Map<Text, Size> = Map(),        // By key, the position of the award that's still held.
+  registrations: Map<Text, Int> = Map(),  // By key, how many registrations are still held.
+  free_from: Map<Text, Size> = Map(),     // By key, the `released_at` of the latest release.
 }
-  // An award clashes with no other award, and with no registration.
+  // An award clashes with another name only if the earlier of them was released before the later
+  // arrived. So one that's still held clashes with no other held name, and a released name never
+  // goes to someone who applied before the release.
   claim every position, application in @applications {
-    if award(application) is some(won) { not is_taken_for(@applications, position, won.key) }
+    every earlier, other in @applications {
+      if earlier < position and clash(other, application) { is_released_before(other, position) }
+    }
   }
   // Nobody has a name that an earlier applicant could still receive.
   claim every position, application in @applications {
@@ -39,21 +49,39 @@ pub type Desk {
   }
   // Nobody loses their place in line or has their list changed, and a decision is final.
   claim every method { carries_on(old @applications, @applications) }
+  // Only `release` takes a name from its holder.
+  claim every method except [release] { keeps_names(old @applications, @applications) }
   // An application starts with nothing reviewed, and only `set_status` changes that.
   claim every method except [set_status] { keeps_statuses(old @applications, @applications) }
   claim is_queue_of(@applications, @queue)
-  // `awards` lists exactly the awards, and `registered` the registrations.
   claim every position, application in @applications {
-    if award(application) is some(won) { @awards.get(won.key) == position }
+    (application.outcome is not :registered or application.choices.size == 1)
+      and if application.released_at is some(next) {
+        given(application) is not none and position < next <= @applications.size
+      }
+  }
+  // The three maps are up to date.
+  claim every position, application in @applications {
+    if award(application) is some(won) and application.released_at is none {
+      @awards.get(won.key) == position
+    }
   }
   claim every key, position in @awards {
-    position < @applications.size and has_won(@applications[position], key)
+    position < @applications.size and holds_award(@applications[position], key)
   }
   claim every key: Text {
-    @registered.has(key) == any application in @applications { has_registered(application, key) }
+    (@registrations.get(key) else 0)
+      == @applications.count(application => holds_registration(application, key))
   }
   claim every application in @applications {
-    if application.outcome is :registered { application.choices.size == 1 }
+    if given(application) is some(choice) and application.released_at is some(next) {
+      next <= (@free_from.get(choice.key) else 0)
+    }
+  }
+  claim every key, next in @free_from {
+    any application in @applications {
+      was_given(application, key) and application.released_at == next
+    }
   }
 
 pub fn Desk.new() -> Desk { Desk {} }
@@ -62,20 +90,32 @@ pub fn Choice.needs_review(self) -> Bool { @status is :unreviewed | :delayed }
 
 pub fn Choice.is_ruled_out(self) -> Bool { @status is :refused(_) | :withdrawn }
 
+// The choice that was awarded or registered, even if it has since been released.
+pub fn Application.granted(self) -> read Choice? {
+  match @outcome {
+    :awarded(rank) => @choices[rank]
+    :registered => @choices[0]
+    :open | :unsuccessful | :withdrawn => none
+  }
+}
+
 // Whether an open application could still receive this choice of its own. It doesn't matter how
 // well its higher choices are doing, since the applicant may withdraw them.
-pub fn Desk.is_live(self, choice: Choice) -> Bool {
-  claim every position, application in @applications {
-    if application.outcome is :open and application.choices.has(choice) {
-      result == not is_lost(@applications, position, choice)
-    }
+pub fn Desk.is_live(self, position: Size, choice: Choice) -> Bool {
+  claim if @applications.get(position) is some(application)
+      and application.outcome is :open
+      and application.choices.has(choice) {
+    result == not is_lost(@applications, position, choice)
   }
 
-  not choice.is_ruled_out() and not @awards.has(choice.key) and not @registered.has(choice.key)
+  not choice.is_ruled_out()
+    and not @awards.has(choice.key)
+    and (@registrations.get(choice.key) else 0) == 0
+    and position >= (@free_from.get(choice.key) else 0)
 }
 
 pub fn Desk.is_awarded(self, key: Str) -> Bool {
-  claim result == any application in @applications { has_won(application, key) }
+  claim result == any application in @applications { holds_award(application, key) }
 
   @awards.has(key)
 }
@@ -95,8 +135,25 @@ pub fn Desk.register(edit self, id: Str, take choice: Choice) {
   claim @applications
     == old @applications + [Application { id, choices: [old choice], outcome: :registered }]
 
-  @registered.add(choice.key)
+  @registrations.increment(choice.key)
   @applications.push(Application { id, choices: [choice], outcome: :registered })
+}
+
+// Gives back a held name. It stays taken for every application that has already arrived.
+pub fn Desk.release(edit self, position: Size) {
+  require position < @applications.size and @applications[position].released_at is none
+  claim only_releases(old @applications, @applications, position)
+
+  application = @applications[position]
+  key = application.granted()?.key else panic("only a held name is released")
+  if application.outcome is :registered {
+    @registrations[key] -= 1
+  } else {
+    _ = @awards.swap_remove(key)
+  }
+
+  @free_from[key] = @applications.size
+  @applications[position].released_at = @applications.size
 }
 
 pub fn Desk.set_status(edit self, position: Size, rank: Size, take status: Status) {
@@ -144,7 +201,7 @@ pub fn Desk.settle(edit self) -> List<Size> {
     if @applications[position].outcome is not :open { continue }
     outcome = @decide(position, wanted)
     if outcome is :open {
-      add_wanted(edit wanted, @applications[position].choices)
+      @add_wanted(edit wanted, position)
     } else {
       @close(position, outcome)
       decided.push(position)
@@ -169,21 +226,22 @@ fn Desk.decide(self, position: Size, wanted: Set<Text>) -> Outcome {
 
   choices = @applications[position].choices
   prove every choice in choices {
-    @is_live(choice) == not is_lost(@applications, position, choice)
+    @is_live(position, choice) == not is_lost(@applications, position, choice)
   }
 
-  rank = choices.find_where(choice => @is_live(choice)) else return :unsuccessful
+  rank = choices.find_where(choice => @is_live(position, choice)) else return :unsuccessful
   best = choices[rank]
   if best.status is :approved and not wanted.has(best.key) { :awarded(rank) } else { :open }
 }
 
-fn add_wanted(edit wanted: Set<Text>, choices: [Choice]) {
+fn Desk.add_wanted(self, edit wanted: Set<Text>, position: Size) {
+  proved require position < @applications.size and @applications[position].outcome is :open
   claim every key: Text {
-    wanted.has(key) == ((old wanted).has(key) or lists(choices, key))
+    wanted.has(key) == ((old wanted).has(key) or could_receive(@applications, position, key))
   }
 
-  for choice in choices {
-    if not choice.is_ruled_out() { wanted.add(choice.key) }
+  for choice in @applications[position].choices {
+    if @is_live(position, choice) { wanted.add(choice.key) }
   }
 }
 
@@ -219,32 +277,61 @@ pub spec fn award(application: Application) -> Choice? {
   if application.outcome is :awarded(rank) { application.choices.get(rank) } else { none }
 }
 
-pub spec fn has_won(application: Application, key: Text) -> Bool {
-  award(application) is some(won) and won.key == key
+// The name that was awarded or registered.
+pub spec fn given(application: Application) -> Choice? {
+  if application.outcome is :registered { application.choices.get(0) } else { award(application) }
 }
 
-spec fn has_registered(application: Application, key: Text) -> Bool {
-  application.outcome is :registered and application.choices.get(0)?.key == key
+spec fn was_given(application: Application, key: Text) -> Bool {
+  given(application) is some(choice) and choice.key == key
+}
+
+pub spec fn holds_award(application: Application, key: Text) -> Bool {
+  application.outcome is :awarded(_)
+    and was_given(application, key)
+    and application.released_at is none
+}
+
+spec fn holds_registration(application: Application, key: Text) -> Bool {
+  application.outcome is :registered
+    and was_given(application, key)
+    and application.released_at is none
+}
+
+spec fn is_released_before(application: Application, position: Int) -> Bool {
+  application.released_at is some(next) and next <= position
+}
+
+// Two registrations are allowed to match.
+spec fn clash(one: Application, other: Application) -> Bool {
+  given(one) is some(choice)
+    and was_given(other, choice.key)
+    and not (one.outcome is :registered and other.outcome is :registered)
 }
 
 pub spec fn is_in_play(choice: Choice) -> Bool {
   choice.status is :unreviewed | :delayed | :approved
 }
 
-spec fn lists(choices: [Choice], key: Text) -> Bool {
-  any choice in choices { is_in_play(choice) and choice.key == key }
-}
-
+// A registration or an earlier applicant's award has this key, and wasn't released before the
+// application at this position arrived.
 pub spec fn is_taken_for(line: [Application], position: Int, key: Text) -> Bool {
   any at, other in line {
-    has_registered(other, key) or (at < position and has_won(other, key))
+    was_given(other, key)
+      and (at < position or other.outcome is :registered)
+      and not is_released_before(other, position)
+  }
+}
+
+spec fn could_receive(line: [Application], position: Int, key: Text) -> Bool {
+  application = line.get(position) else return false
+  application.outcome is :open and any choice in application.choices {
+    choice.key == key and not is_lost(line, position, choice)
   }
 }
 
 pub spec fn is_wanted_before(line: [Application], position: Int, key: Text) -> Bool {
-  any earlier, other in line {
-    earlier < position and other.outcome is :open and lists(other.choices, key)
-  }
+  any earlier, _ in line { earlier < position and could_receive(line, earlier, key) }
 }
 
 // The only fair reasons to pass over a choice.
@@ -265,7 +352,9 @@ spec fn is_deserved(
   outcome: Outcome,
 ) -> Bool {
   match outcome {
-    :awarded(rank) => is_best(line, position, choices, rank) and choices[rank].status is :approved
+    :awarded(rank) => rank < choices.size
+      and choices[rank].status is :approved
+      and every higher in 0..rank { is_lost(line, position, choices[higher]) }
     :unsuccessful => every choice in choices { is_lost(line, position, choice) }
     :open | :withdrawn | :registered => true
   }
@@ -288,7 +377,8 @@ pub spec fn is_settled(line: [Application]) -> Bool {
 spec fn Desk.may_close(self, position: Int, outcome: Outcome) -> Bool {
   application = @applications.get(position) else return false
   is_deserved(@applications, position, application.choices, outcome) and match outcome {
-    :awarded(rank) => not is_wanted_before(@applications, position, application.choices[rank].key)
+    :awarded(rank) => not is_taken_for(@applications, position, application.choices[rank].key)
+      and not is_wanted_before(@applications, position, application.choices[rank].key)
     :unsuccessful => true
     :open | :withdrawn | :registered => false
   }
@@ -298,7 +388,16 @@ pub spec fn carries_on(before: [Application], after: [Application]) -> Bool {
   after.size >= before.size and every at, was in before {
     after[at].id == was.id
       and has_same_names(was.choices, after[at].choices)
-      and (was.outcome is :open or after[at] == was)
+      and (was.outcome is :open
+        or (after[at].outcome == was.outcome and after[at].choices == was.choices))
+      and (was.released_at is none or after[at].released_at == was.released_at)
+  }
+}
+
+// Nothing has been released.
+pub spec fn keeps_names(before: [Application], after: [Application]) -> Bool {
+  every at, application in after {
+    application.released_at == if at < before.size { before[at].released_at } else { none }
   }
 }
 
@@ -325,12 +424,15 @@ pub spec fn only_marks(
   rank: Int,
   status: Status,
 ) -> Bool {
-  after.size == before.size and carries_on(before, after) and every at, was in before {
-    after[at].outcome == was.outcome and every place, choice in was.choices {
-      after[at].choices[place].status
-        == if at == position and place == rank { status } else { choice.status }
+  after.size == before.size
+    and carries_on(before, after)
+    and keeps_names(before, after)
+    and every at, was in before {
+      after[at].outcome == was.outcome and every place, choice in was.choices {
+        after[at].choices[place].status
+          == if at == position and place == rank { status } else { choice.status }
+      }
     }
-  }
 }
 
 pub spec fn only_withdraws(before: [Application], after: [Application], position: Int) -> Bool {
@@ -339,10 +441,23 @@ pub spec fn only_withdraws(before: [Application], after: [Application], position
   }
 }
 
-// No verdict is invented, and nobody is added or withdrawn.
+pub spec fn only_releases(before: [Application], after: [Application], position: Int) -> Bool {
+  after.size == before.size and every at, was in before {
+    if at == position {
+      given(was) is not none
+        and after[at].released_at == before.size
+        and Application { ..after[at], released_at: none } == was
+    } else {
+      after[at] == was
+    }
+  }
+}
+
+// No verdict is invented, nobody is added or withdrawn, and nothing is released.
 pub spec fn only_decides(before: [Application], after: [Application]) -> Bool {
   after.size == before.size and every at, was in before {
     after[at].choices == was.choices
+      and after[at].released_at == was.released_at
       and (after[at].outcome is :withdrawn) == (was.outcome is :withdrawn)
   }
 }

@@ -8,6 +8,7 @@ pub type Request =
   | withdraw_name(OneName)
   | status(Applicant)
   | register(OneName)
+  | release(Applicant)
 
 pub data Form { id: Text, names: List<Text> }
 pub data Applicant { id: Text }
@@ -22,6 +23,7 @@ pub type Notice =
   | unsuccessful(Unsuccessful)
   | withdrawn(Applicant)
   | registered(OneName)
+  | released(OneName)
   | rejected(Rejected)
 
 pub data Waiting { id: Text, name: Text, obstacles: List<Obstacle>, passed_over: List<PassedOver> }
@@ -37,7 +39,7 @@ pub Notice is Json { tag = :member("type") }
 pub fn Request.id(self) -> Str {
   match self {
     :apply(form) => form.id
-    :withdraw(applicant) | :status(applicant) => applicant.id
+    :withdraw(applicant) | :status(applicant) | :release(applicant) => applicant.id
     :withdraw_name(one) | :register(one) => one.id
   }
 }

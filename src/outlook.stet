@@ -48,7 +48,7 @@ pub fn Outlook.of(state: Desk) -> Outlook {
 
     // `rivals` knows which keys they could still receive.
     invariant every key: Str {
-      has_rival(rivals, key) == is_live_before(line, reached(line, state.queue, done), key)
+      has_rival(rivals, key) == is_wanted_before(line, reached(line, state.queue, done), key)
     }
 
     // It also knows which of those are someone's best choice.
@@ -67,7 +67,7 @@ pub fn Outlook.of(state: Desk) -> Outlook {
       invariant are_true_up_to(if live_above == 0 { position } else { position + 1 }, line, waits)
       invariant every key: Str {
         has_rival(rivals, key)
-          == (is_live_before(line, position, key) or any higher in 0..rank {
+          == (is_wanted_before(line, position, key) or any higher in 0..rank {
             not is_lost(line, position, application.choices[higher])
               and application.choices[higher].key == key
           })
@@ -81,10 +81,8 @@ pub fn Outlook.of(state: Desk) -> Outlook {
           })
       }
 
-      prove state.is_live(choice) == not is_lost(line, position, choice)
-      if not state.is_live(choice) { continue }
-      prove is_live_before(line, position, choice.key)
-        == is_wanted_before(line, position, choice.key)
+      prove state.is_live(position, choice) == not is_lost(line, position, choice)
+      if not state.is_live(position, choice) { continue }
       edit earlier = rivals.get_or_insert(choice.key, Rivals {})
       if live_above == 0 {
         waits[position] = Wait { rank, obstacles: obstacles(choice, earlier) }
@@ -158,14 +156,6 @@ spec fn is_best_before(line: [Application], position: Int, key: Str) -> Bool {
     earlier < position and other.outcome is :open and any rank, choice in other.choices {
       is_best(line, earlier, other.choices, rank) and choice.key == key
     }
-  }
-}
-
-spec fn is_live_before(line: [Application], position: Int, key: Str) -> Bool {
-  any earlier, other in line {
-    earlier < position
-      and other.outcome is :open
-      and any choice in other.choices { not is_lost(line, earlier, choice) and choice.key == key }
   }
 }
 

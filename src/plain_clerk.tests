@@ -1,5 +1,5 @@
-// A plain version of the clerk, written from README.md and NOTES.md. It keeps only what was asked
-// and what the reviewer said, and works out everyone's standing from the start each time.
+// A plain version of the clerk, written from README.md and NOTES.md. It marks a name as taken for
+// everyone who is undecided while it's held, and serves the whole line again in each round.
 import ./clerk { Verdict }
 import ./messages {
   Applicant, Awarded, Form, Notice, OneName, PassedOver, Request, Unsuccessful, Waiting,
@@ -9,8 +9,21 @@ import ./outlook { ChoiceId, Obstacle }
 // Names clash if they begin with the same letter, once "LLC" and spellings are dealt with.
 pub const all_names: List<Text> = ["Noor", "Nour LLC", "Oasis", "OASIS", "Pearl", "Falcon"]
 
-data Entry { name: Text, verdict: Verdict? = none, is_withdrawn: Bool = false }
-data File { id: Text, entries: List<Entry>, is_withdrawn: Bool = false, registered: Text? = none }
+data Entry {
+  name: Text,
+  verdict: Verdict? = none,
+  is_withdrawn: Bool = false,
+  is_taken: Bool = false,
+}
+
+data File {
+  id: Text,
+  entries: List<Entry>,
+  is_withdrawn: Bool = false,
+  registered: Text? = none,
+  awarded: Text? = none,
+  is_released: Bool = false,
+}
 
 pub type PlainClerk {
   files: List<File> = [],
@@ -22,8 +35,23 @@ pub fn PlainClerk.new() -> PlainClerk { PlainClerk {} }
 
 fn Entry.is_out(self) -> Bool { @is_withdrawn or @verdict is some(:refused(_)) }
 
+fn File.held(self) -> Text? {
+  if @is_released { none } else { @registered else @awarded }
+}
+
+fn PlainClerk.mark_taken(edit self) {
+  held = @files.filter_map(file => file.held()?.get(0))
+  for position in 0..@files.size {
+    if not @is_open(position) { continue }
+    for edit entry in @files[position].entries {
+      if held.has(entry.name[0]) { entry.is_taken = true }
+    }
+  }
+}
+
 fn PlainClerk.is_open(self, position: Size) -> Bool {
   not @files[position].is_withdrawn
+    and @files[position].awarded is none
     and @files[position].registered is none
     and @standings.get(position) is none | some(:waiting(_))
 }
@@ -36,13 +64,14 @@ pub fn PlainClerk.accepts(edit self, request: Request) -> Bool {
   }
 
   if request is :register(one) and not @files.any(file => file.id == one.id) {
-    if @standings.any(standing => standing is :awarded(won) and won.name[0] == one.name[0]) {
+    if @files.any(file => not file.is_released and file.awarded?.get(0) == one.name[0]) {
       return false
     }
 
     @files.push(File { id: one.id, entries: [], registered: one.name })
   }
 
+  @mark_taken()
   position = @files.find_where(file => file.id == request.id()) else return false
   is_open = @is_open(position)
   edit file = @files[position]
@@ -61,6 +90,10 @@ pub fn PlainClerk.accepts(edit self, request: Request) -> Bool {
     }
     :status(_) => {}
     :register(one) => if file.registered != one.name { return false }
+    :release(_) => {
+      if file.held() is none and not file.is_released { return false }
+      file.is_released = true
+    }
   }
 
   @asked.add(position)
@@ -74,10 +107,14 @@ pub fn PlainClerk.hear(edit self, id: ChoiceId, verdict: Verdict) {
 }
 
 pub fn PlainClerk.finish_round(edit self) -> List<Notice> {
-  var notices = List<Notice>(), standings = List<Notice>()
-  var line = Line { taken: @files.filter_map(file => file.registered?.get(0)) }
-  for position, file in @files {
-    standing = line.serve(file)
+  var notices = List<Notice>(), standings = List<Notice>(), line = Line {}
+  for position in 0..@files.size {
+    standing = line.serve(@files[position])
+    if standing is :awarded(won) {
+      @files[position].awarded = won.name
+      @mark_taken()
+    }
+
     if @asked.has(position) or @standings.get(position) != standing { notices.push(standing) }
     standings.push(standing)
   }
@@ -87,14 +124,18 @@ pub fn PlainClerk.finish_round(edit self) -> List<Notice> {
   notices
 }
 
-// The first letters of the names that those served so far have, want most, or may want.
-data Line { taken: List<u8> = [], best: List<u8> = [], wanted: List<u8> = [] }
+// The first letters of the names that those served so far want most, or may want.
+data Line { best: List<u8> = [], wanted: List<u8> = [] }
 
 fn Line.serve(edit self, file: File) -> Notice {
   id = file.id
+  if file.is_released and (file.registered else file.awarded) is some(name) {
+    return :released(OneName { id, name })
+  }
+
   if file.registered is some(name) { return :registered(OneName { id, name }) }
   if file.is_withdrawn { return :withdrawn(Applicant { id }) }
-  left = file.entries.filter(entry => not entry.is_out() and not @taken.has(entry.name[0]))
+  left = file.entries.filter(entry => not entry.is_out() and not entry.is_taken)
   best = left.first()
     else return :unsuccessful(Unsuccessful { id, passed_over: file.entries.map(passed) })
   passed_over = file.entries[..file.entries.find(best) else 0].map(passed)
@@ -109,7 +150,6 @@ fn Line.serve(edit self, file: File) -> Notice {
   }
 
   if obstacles.is_empty() {
-    @taken.push(best.name[0])
     return :awarded(Awarded { id, name: best.name, passed_over })
   }
 
