@@ -225,6 +225,27 @@ pub fn Clerk.repeat_notices(edit self, changes: Changes) {
   }
 }
 
+// The requests that would register each held name at a new desk, in the order of their ids'
+// arrival.
+pub fn Clerk.held_names(self) -> List<Request> {
+  claim lists_held_names(result, @state.applications)
+
+  var requests = List<Request>()
+  for position, application in @state.applications {
+    invariant lists_held_names(requests, @state.applications[..position])
+
+    if application.released_at is none and application.granted() is some(choice) {
+      requests.push(:register(OneName { id: application.id, name: choice.name }))
+    }
+  }
+
+  requests
+}
+
+pub fn Clerk.is_anyone_waiting(self) -> Bool {
+  @state.applications.any(application => application.outcome is :open)
+}
+
 fn Clerk.settle(edit self) -> List<Decision> {
   claim only_decides(old @state.applications, @state.applications)
   claim is_settled(@state.applications)
@@ -575,6 +596,14 @@ spec fn explains(
       :withdrawn => choice.status is :withdrawn
       :taken => is_taken_for(line, position, choice.key)
     }
+  }
+}
+
+spec fn lists_held_names(requests: [Request], line: [Application]) -> Bool {
+  holders =
+    line.filter(application => given(application) is not none and application.released_at is none)
+  requests.size == holders.size and every at, holder in holders {
+    requests[at] is :register(one) and one.id == holder.id and given(holder)?.name == one.name
   }
 }
 

@@ -230,11 +230,12 @@ test "drawn rounds get a plain clerk's notices, with restarts in between" (seed:
       if notice is :rejected(found) { (found.line, found.id) } else { none }
     })
 
+    expect clerk.held_names() == plain.held_names()
     history.push(round.changes)
     under_way = round.reviews
     if rng.below(5) == 0 {
       clerk = Clerk(Matcher(rules))
-      expect clerk.catch_up(history)
+      expect clerk.catch_up(history) and clerk.held_names() == plain.held_names()
       waiting = plain.standings.filter(standing => standing is :waiting(_))
       expect clerk.finish_round()
         == Round { changes: Changes {}, notices: waiting, reviews: under_way }

@@ -25,6 +25,11 @@ pub data DoesNotReplay {}
 // After a crash, the log has to be copied before it can be relied on, and that failed.
 pub data NotSafeOnDisk {}
 
+// No desk has been started in the folder.
+pub data NoDesk {}
+
+data Saved { setup: Setup? = none, history: List<Changes> = [], is_all_sent: Bool = true }
+
 pub type Journal { log: wal.BlockingLog }
 
 // Opens or creates the journal, keeps other workers out of it, and returns it with a clerk who is
@@ -39,21 +44,7 @@ pub fn Journal.open(folder: Path, rules: Rules) -> (Journal, Clerk) {
   // Opening a journal creates it, so a new desk's rules are checked first.
   if not exists(folder) { _ = Matcher(rules, newest_edition) }
 
-  var saved: Setup? = none, history = List<Changes>(), is_all_sent = true
-  log = wal.open_blocking(folder, "journal", record => {
-    entry = json.decode_saved<Entry>(record) catch _ { return false }
-    is_all_sent = entry is not :changes(_)
-    match take entry {
-      :setup(found) => saved = found
-      :rules(found) => saved = Setup { rules: found, edition: :first }
-      :changes(changes) => history.push(changes)
-      :all_sent => {}
-    }
-
-    true
-  })
-
-  if not log.is_ok() { fail NotSafeOnDisk {} }
+  (log, Saved { setup: saved, history, is_all_sent }) = open_log(folder)
 
   // Only a desk with no history is new.
   edition = saved?.edition else if history.is_empty() { newest_edition } else { Edition.first }
@@ -64,6 +55,43 @@ pub fn Journal.open(folder: Path, rules: Rules) -> (Journal, Clerk) {
   if not clerk.catch_up(history) { fail DoesNotReplay {} }
   if not is_all_sent and history.last() is some(changes) { clerk.repeat_notices(changes) }
   (journal, clerk)
+}
+
+// Returns an up-to-date clerk for a desk that has been started, under the rules that it saved.
+pub fn look_at(folder: Path) -> Clerk {
+  claim if succeeds {
+    Clerk.catch_up returned true and wal.BlockingLog.is_ok returned true
+  }
+
+  // Nothing is added to the journal, so the next worker still sends the notices that are owed.
+  claim wal.BlockingLog.append never called
+
+  if not exists(folder) { fail NoDesk {} }
+  (_, saved) = open_log(folder)
+  if saved.setup is none and saved.history.is_empty() { fail NoDesk {} }
+  setup = saved.setup else fail DoesNotReplay {}
+  var clerk = Clerk(Matcher(setup.rules, setup.edition) catch _ { fail DoesNotReplay {} })
+  if not clerk.catch_up(saved.history) { fail DoesNotReplay {} }
+  clerk
+}
+
+fn open_log(folder: Path) -> (wal.BlockingLog, Saved) {
+  var saved = Saved {}
+  log = wal.open_blocking(folder, "journal", record => {
+    entry = json.decode_saved<Entry>(record) catch _ { return false }
+    saved.is_all_sent = entry is not :changes(_)
+    match take entry {
+      :setup(found) => saved.setup = found
+      :rules(found) => saved.setup = Setup { rules: found, edition: :first }
+      :changes(changes) => saved.history.push(changes)
+      :all_sent => {}
+    }
+
+    true
+  })
+
+  if not log.is_ok() { fail NotSafeOnDisk {} }
+  (log, saved)
 }
 
 fn exists(folder: Path) -> Bool {

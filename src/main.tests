@@ -2,11 +2,11 @@
 import random
 import tasks
 import server/scenarios {
-  CommandResult, HostProcess, becomes_true, main_host, power_loss, run_command, start_command, wait,
-  write_file,
+  CommandResult, HostProcess, becomes_true, main_host, power_loss, read_file, run_command,
+  start_command, wait, write_file,
 }
 import server/wal
-import ./messages { Applicant, Form, Notice, Request }
+import ./messages { Applicant, Form, Notice, OneName, Request }
 import ./names { newest_edition }
 
 const rules_file = `{"same_spellings": [["u", "oo", "ou"]], "ignored_words": ["llc"]}`
@@ -323,13 +323,17 @@ const old_journal = [
   `1152045541 =886`,
 ]
 
+fn save_old_desk() {
+  write_file("rules", shadowed_spellings)
+  write_file("desk/journal.0", old_journal.map(record => "\n{record}\n").join(""))
+  write_file("desk/journal.1", "\n{"-".repeat(62)}\n")
+}
+
 fn status(id: Str) -> Text { json.encode(Request.status(Applicant { id })) + "\n" }
 
 test "an old desk opens again and again, and matches and accepts names as it did" with scenarios {
   with_tool(() => {
-    write_file("rules", shadowed_spellings)
-    write_file("desk/journal.0", old_journal.map(record => "\n{record}\n").join(""))
-    write_file("desk/journal.1", "\n{"-".repeat(62)}\n")
+    save_old_desk()
     [one, two, three, four, five] =
       List.filled_by(5, at => "echo approved #{at + 1}") else panic("there are five ids")
 
@@ -579,5 +583,130 @@ test "run after run can be cut short, and the awards are still those of arrival 
 
     last = run_command(command)
     expect last.exit_code == 0 and Set.of(decisions(heard + last.stdout)) == expected
+  })
+}
+
+const list_command = "--desk desk --list"
+
+fn register(id: Str, name: Str) -> Text {
+  json.encode(Request.register(OneName { id, name })) + "\n"
+}
+
+fn release(id: Str) -> Text { json.encode(Request.release(Applicant { id })) + "\n" }
+
+test "a list ignores the rules, the reviewer and its input" with scenarios {
+  with_tool(() => {
+    _ = run_command(command, input: apply("a", ["Noor"]) + register("b", "Oasis"))
+    options = each("", " --rules nowhere --reviewer nowhere", " --rules rules")
+    write_file("rules", "[")
+    listing = start_command(list_command + options)
+    listing.type_text(release("a"))
+    expect listing.wait_for_exit(1s) == 0
+    expect listing.stdout() == register("a", "Noor") + register("b", "Oasis")
+  })
+}
+
+test "only a list does without the rules and the reviewer" with scenarios {
+  with_tool(() => {
+    (given, missing) = each(("--reviewer review", "--rules"), ("--rules rules", "--reviewer"))
+    expect run_command("--desk desk {given}")
+      == CommandResult { exit_code: 2, stderr: "name-awards: {missing} is needed (see --help)\n" }
+  })
+}
+
+test "a list ends with 3 if anyone waits, and leaves owed notices to the next worker"
+    with scenarios {
+  with_tool(() => {
+    save_round(
+      [a_applies, a_is_approved, `{"request":{"type":"apply","id":"b","names":["Dune"]}}`],
+      [a_wins],
+    )
+    before = saved_records()
+    listed = run_command(list_command)
+    expect listed.exit_code == 3 and listed.stdout == register("a", "Noor")
+    expect saved_records() == before
+    expect decisions(run_command(command).stdout) == ["a=Noor", "b=Dune"]
+    expect run_command(list_command)
+      == CommandResult { stdout: register("a", "Noor") + register("b", "Dune") }
+  })
+}
+
+test "with no desk, a list ends with 2 and starts none" with scenarios {
+  with_tool(() => {
+    no_desk = CommandResult {
+      exit_code: 2,
+      stderr: "name-awards: there's no desk in that folder\n",
+    }
+
+    expect run_command(list_command) == no_desk
+    main_host().run_function(() => { expect not io.exists("desk") })
+
+    main_host().run_function(() => io.make_folders("desk"))
+    expect run_command(list_command) == no_desk
+    main_host().run_function(() => { expect io.list_names("desk").is_empty() })
+
+    save_records([])  // A first run may stop before it saves anything.
+    expect run_command(list_command) == no_desk and saved_records().is_empty()
+
+    expect run_command(command).exit_code == 0 and run_command(list_command) == CommandResult {}
+  })
+}
+
+fn expect_no_list() {
+  listed = run_command(list_command)
+  expect listed.exit_code == 1 and listed.stdout == ""
+}
+
+test "a desk that's in use isn't listed" with scenarios {
+  with_tool(() => {
+    worker = start_command(command)
+    worker.type_text(register("a", "Noor"))
+    wait(1s)
+    expect_no_list()
+    worker.close_input()
+    expect worker.wait_for_exit(1s) == 0
+    expect run_command(list_command) == CommandResult { stdout: register("a", "Noor") }
+  })
+}
+
+test "a damaged desk isn't listed" with scenarios {
+  with_tool(() => {
+    match each(0..5) {
+      0 => save_mismatch(each(Mismatch.all))
+      1 => save_records([setup_record("later")])
+      2 => save_records([`{"changes":{"events":[` + b_applies + `],"decisions":[]}}`])
+      3 => save_records([`{"rules":{"ignored_words":[""]}}`])
+      else => {
+        _ = run_command(command, input: register("a", "Noor"))
+        contents = read_file("desk/journal.0") else panic("a new desk uses its first file")
+        write_file("desk/journal.0", contents.replace("Noor", "Nour"))
+      }
+    }
+
+    expect_no_list()
+  })
+}
+
+test "an old desk keeps a register under its own matching, and its list moves to a new desk"
+    with scenarios {
+  with_tool(() => {
+    save_old_desk()
+    input = register("a", "Łódź") + register("b", "SOREN") + release("echo approved #2")
+    ran = run_command(command, input: input + apply("c", ["ŁÓDŹ", "Soren"]) + apply("d", ["Lodz"]))
+    expect ran.stdout.lines()[0].ends_with(`"id":"b","reason":"\"SOREN\" clashes with an award"}`)
+    expect decisions(ran.stdout).sorted() == ["c=Soren", "d=Lodz"]
+
+    listed = run_command(list_command)
+    expect listed == CommandResult {
+      stdout: register("echo approved #1", "Søren")
+        + register("echo approved #3", "Nооr")
+        + register("a", "Łódź")
+        + register("c", "Soren")
+        + register("d", "Lodz"),
+    }
+
+    write_file("rules", rules_file)
+    moved = run_command(command.replace("--desk desk", "--desk new"), input: listed.stdout)
+    expect moved.exit_code == 0 and run_command("--desk new --list") == listed
   })
 }

@@ -39,6 +39,11 @@ fn File.held(self) -> Text? {
   if @is_released { none } else { @registered else @awarded }
 }
 
+pub fn PlainClerk.held_names(self) -> List<Request> {
+  @files.filter_map(file => file.held()
+    .map(name => Request.register(OneName { id: file.id, name })))
+}
+
 fn PlainClerk.mark_taken(edit self) {
   held = @files.filter_map(file => file.held()?.get(0))
   for position in 0..@files.size {
