@@ -44,7 +44,7 @@ None.
 - After a crash, a start needs room on the disk for a copy of the desk's history. Without it, the worker exits with 1 and sends no notices.
 - A desk is started once its rules are saved. One that was saved without an edition has the first, and is refused if its decisions aren't just those that the first edition gives. A worker that doesn't know a desk's edition exits with 1.
 - One worker or list at a time can open a desk. A new worker tells everyone who is waiting where they stand.
-- A list opens the desk as a worker does, so it needs to be able to write there, and recovers from a crash in the same way. It exits with 2 on a desk that was never started, and with 1 on one that a worker couldn't open or whose rules are lost.
+- A list opens the desk as a worker does, so it needs to be able to write there, and recovers from a crash in the same way. It exits with 2 on a desk that was never started, and with 1 on one that a worker couldn't open or that lacks its rules or one of its two files.
 - Punctuation that's listed in a spelling is literal, so `["abdul", "abd-al"]` doesn't cover "Abd al".
 - Groups of `same_words` may share their first word.
 - Rules are refused if a word is in two groups of `same_words` that begin with different words, if an entry there isn't one word, or if an entry has nothing to match. These reasons come before README.md's check of spellings as whole names, which takes in all of the rules, `same_words` and `ignored_words` too.

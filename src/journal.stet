@@ -66,9 +66,8 @@ pub fn look_at(folder: Path) -> Clerk {
   // Nothing is added to the journal, so the next worker still sends the notices that are owed.
   claim wal.BlockingLog.append never called
 
-  if not exists(folder) { fail NoDesk {} }
+  if not is_started(folder) { fail NoDesk {} }
   (_, saved) = open_log(folder)
-  if saved.setup is none and saved.history.is_empty() { fail NoDesk {} }
   setup = saved.setup else fail DoesNotReplay {}
   var clerk = Clerk(Matcher(setup.rules, setup.edition) catch _ { fail DoesNotReplay {} })
   if not clerk.catch_up(saved.history) { fail DoesNotReplay {} }
@@ -96,6 +95,18 @@ fn open_log(folder: Path) -> (wal.BlockingLog, Saved) {
 
 fn exists(folder: Path) -> Bool {
   io.exists("{folder}/journal.0") or io.exists("{folder}/journal.1")
+}
+
+// It only reads, since opening a journal that a first run left half made would create the rest.
+fn is_started(folder: Path) -> Bool {
+  if not exists(folder) { return false }
+  var has_records = false
+  wal.read(folder, "journal", _ => {
+    has_records = true
+    true
+  })
+
+  has_records
 }
 
 pub fn Journal.save(edit self, changes: Changes) {

@@ -645,6 +645,9 @@ test "with no desk, a list ends with 2 and starts none" with scenarios {
     expect run_command(list_command) == no_desk
     main_host().run_function(() => { expect io.list_names("desk").is_empty() })
 
+    for name in ["desk/journal.0", "desk/journal.1"] { write_file(name, "") }
+    expect run_command(list_command) == no_desk and read_file("desk/journal.0") == ""
+
     save_records([])  // A first run may stop before it saves anything.
     expect run_command(list_command) == no_desk and saved_records().is_empty()
 
