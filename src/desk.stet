@@ -22,14 +22,20 @@ pub data Application {
   released_at: Size? = none,
 }
 
+// Who holds a key, and who has given it back.
+data Tenure {
+  award: Size? = none,     // The position of the award that's still held.
+  registrations: Int = 0,  // How many are still held.
+  free_from: Size = 0,     // The `released_at` of the latest release.
+}
+
 pub type Desk {
   pub readonly applications: List<Application> = [],
   // The positions of the open applications, so that a round's work doesn't grow with the closed
   // ones. One that's withdrawn stays here until the desk is next settled.
   pub readonly queue: List<Size> = [],
-  awards: Map<Text, Size> = Map(),        // By key, the position of the award that's still held.
-  registrations: Map<Text, Int> = Map(),  // By key, how many registrations are still held.
-  free_from: Map<Text, Size> = Map(),     // By key, the `released_at` of the latest release.
+  // By key. It's one map, since each round looks up every choice of everyone who waits.
+  tenures: Map<Text, Tenure> = Map(),
 }
   // An award clashes with another name only if the earlier of them was released before the later
   // arrived. So one that's still held clashes with no other held name, and a released name never
@@ -54,32 +60,36 @@ pub type Desk {
   // An application starts with nothing reviewed, and only `set_status` changes that.
   claim every method except [set_status] { keeps_statuses(old @applications, @applications) }
   claim is_queue_of(@applications, @queue)
+  // A registration has one name, and only a name that was given can have been released.
   claim every position, application in @applications {
     (application.outcome is not :registered or application.choices.size == 1)
       and if application.released_at is some(next) {
         given(application) is not none and position < next <= @applications.size
       }
   }
-  // The three maps are up to date.
+  // `tenures` is up to date.
   claim every position, application in @applications {
     if award(application) is some(won) and application.released_at is none {
-      @awards.get(won.key) == position
+      tenure_of(@tenures, won.key).award == position
     }
   }
-  claim every key, position in @awards {
-    position < @applications.size and holds_award(@applications[position], key)
+  claim every key: Text {
+    if tenure_of(@tenures, key).award is some(position) {
+      position < @applications.size and holds_award(@applications[position], key)
+    }
   }
   claim every key: Text {
-    (@registrations.get(key) else 0)
+    tenure_of(@tenures, key).registrations
       == @applications.count(application => holds_registration(application, key))
   }
   claim every application in @applications {
     if given(application) is some(choice) and application.released_at is some(next) {
-      next <= (@free_from.get(choice.key) else 0)
+      next <= tenure_of(@tenures, choice.key).free_from
     }
   }
-  claim every key, next in @free_from {
-    any application in @applications {
+  claim every key: Text {
+    next = tenure_of(@tenures, key).free_from
+    next == 0 or any application in @applications {
       was_given(application, key) and application.released_at == next
     }
   }
@@ -108,16 +118,15 @@ pub fn Desk.is_live(self, position: Size, choice: Choice) -> Bool {
     result == not is_lost(@applications, position, choice)
   }
 
-  not choice.is_ruled_out()
-    and not @awards.has(choice.key)
-    and (@registrations.get(choice.key) else 0) == 0
-    and position >= (@free_from.get(choice.key) else 0)
+  if choice.is_ruled_out() { return false }
+  tenure = @tenures.get(choice.key) else return true
+  tenure.award is none and tenure.registrations == 0 and position >= tenure.free_from
 }
 
 pub fn Desk.is_awarded(self, key: Str) -> Bool {
   claim result == any application in @applications { holds_award(application, key) }
 
-  @awards.has(key)
+  @tenures.get(key)?.award is not none
 }
 
 // Puts an application at the back of the line.
@@ -135,7 +144,7 @@ pub fn Desk.register(edit self, id: Str, take choice: Choice) {
   claim @applications
     == old @applications + [Application { id, choices: [old choice], outcome: :registered }]
 
-  @registrations.increment(choice.key)
+  @tenures.get_or_insert(choice.key, Tenure {}).registrations += 1
   @applications.push(Application { id, choices: [choice], outcome: :registered })
 }
 
@@ -146,13 +155,9 @@ pub fn Desk.release(edit self, position: Size) {
 
   application = @applications[position]
   key = application.granted()?.key else panic("only a held name is released")
-  if application.outcome is :registered {
-    @registrations[key] -= 1
-  } else {
-    _ = @awards.swap_remove(key)
-  }
-
-  @free_from[key] = @applications.size
+  edit tenure = @tenures[key]
+  if application.outcome is :registered { tenure.registrations -= 1 } else { tenure.award = none }
+  tenure.free_from = @applications.size
   @applications[position].released_at = @applications.size
 }
 
@@ -195,6 +200,13 @@ pub fn Desk.settle(edit self) -> List<Size> {
     invariant every at, application in @applications {
       if at < reached(@applications, queue, done) and application.outcome is :open {
         has_to_wait(@applications, at, application.choices)
+      }
+    }
+
+    // The queue skips only closed applications.
+    prove every at, application in @applications {
+      if position < at < reached(@applications, queue, done + 1) {
+        application.outcome is not :open
       }
     }
 
@@ -250,7 +262,7 @@ fn Desk.close(edit self, position: Size, outcome: Outcome) {
   proved require @may_close(position, outcome)
 
   if outcome is :awarded(rank) {
-    @awards[@applications[position].choices[rank].key] = position
+    @tenures.get_or_insert(@applications[position].choices[rank].key, Tenure {}).award = position
   }
 
   @applications[position].outcome = outcome
@@ -271,6 +283,10 @@ spec fn is_queue_of(line: [Application], queue: [Size]) -> Bool {
 // How far along the line a pass has come, once it has done this many of the queue.
 pub spec fn reached(line: [Application], queue: [Size], done: Int) -> Int {
   if 0 <= done < queue.size { queue[done] } else { line.size }
+}
+
+spec fn tenure_of(tenures: Map<Text, Tenure>, key: Text) -> Tenure {
+  tenures.get(key) else Tenure {}
 }
 
 pub spec fn award(application: Application) -> Choice? {
