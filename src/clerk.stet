@@ -231,9 +231,7 @@ pub fn Clerk.held_names(self) -> List<Request> {
   claim lists_held_names(result, @state.applications)
 
   var requests = List<Request>()
-  for position, application in @state.applications {
-    invariant lists_held_names(requests, @state.applications[..position])
-
+  for application in @state.applications {
     if application.released_at is none and application.granted() is some(choice) {
       requests.push(:register(OneName { id: application.id, name: choice.name }))
     }

@@ -261,6 +261,13 @@ fn Desk.close(edit self, position: Size, outcome: Outcome) {
   proved require position < @applications.size and @applications[position].outcome is :open
   proved require @may_close(position, outcome)
 
+  // It frees no earlier applicant from waiting.
+  claim every at, was in old @applications {
+    if at < position and was.outcome is :open and has_to_wait(old @applications, at, was.choices) {
+      has_to_wait(@applications, at, was.choices)
+    }
+  }
+
   if outcome is :awarded(rank) {
     @tenures.get_or_insert(@applications[position].choices[rank].key, Tenure {}).award = position
   }
