@@ -56,6 +56,11 @@ if "$PROGRAM" --desk desk --rules rules.json --reviewer ./review < /dev/null; th
   exit 1
 fi
 
+status=0
+"$PROGRAM" --desk desk --list > held || status=$?
+test $status = 1
+test ! -s held
+
 # A kill stops the reviews too, and the next run carries on with the same line and the same awards.
 rm hung.pid
 echo '{"type":"apply","id":"second","names":["Noor LLC","Royal Dune","Dune"]}' >&3
@@ -69,6 +74,12 @@ kill -KILL $worker
 wait $worker || true
 exec 3>&-
 wait_for is_gone hung.pid
+
+# The list has the three awards, and says that someone still waits.
+status=0
+"$PROGRAM" --desk desk --rules missing --reviewer ./missing --list > held || status=$?
+test $status = 3
+test "$(cut -d '"' -f 12 held | tr '\n' ' ')" = "Noor واحة Dune "
 
 printf '#!/bin/sh\necho approved\n' > review
 "$PROGRAM" --desk desk --rules rules.json --reviewer ./review < /dev/null > notices
