@@ -1,7 +1,7 @@
 # Notes
 
 ## Open questions
-None.
+- **May I add a name that a later applicant has already been awarded?** The ticket would add it as a choice like any other. But giving it to me breaks rule 1 or 5, or rule 9 if it has been released, and passing it over breaks rule 3. So for now it's rejected with `"NAME" clashes with an award`, after the ticket's four checks. If it's taken for me anyway, as rule 3 defines that, it's added. The other way is to always add it as `taken`, which needs the owner to widen rule 3.
 
 ## Rules that must always hold
 1. An award that's still held never clashes with any other held name, under the matching that their desk was started with, even across a crash or a restart. A desk whose files were cut short is beyond this rule, as README.md says.
@@ -14,19 +14,22 @@ None.
 8. An update never locks a desk out or changes a decision. The desk goes on matching and accepting names, and its rules, as it did when it was started.
 9. A released name never goes to someone who applied before the release.
 10. The list has exactly the held names.
+11. Adding a name never costs me my place in line, or changes the order or the verdicts of my other names.
+12. Once my request to add a name has been accepted and answered, the name stays on my list, even across a crash.
 
 ## Other rules
-- One name, or a whole application, can be withdrawn until it's decided. So an applicant "could still receive" every name of theirs that isn't refused, withdrawn or taken, however far down their list it is.
+- One name, or a whole application, can be withdrawn until it's decided. So an applicant "could still receive" every name of theirs that isn't refused, withdrawn or taken, however far down their list it is. A name that they haven't added yet holds nobody up.
+- An added name counts from its application's arrival. So it stays `taken` if it was released after that, even if it was added after the release.
 - A release reopens no decision. Someone who went without the name, or got a fallback, has to apply again under a new id.
 - Only a repeat of the very same `register`, with the same text for its name, repeats its notice. Any other use of its id is a different application.
 - A release that arrives with the approval that would award the name is rejected, since the id holds no name yet.
-- A rejected request isn't remembered. So a `register` or a `release` that's sent again later is judged afresh, and may then be accepted.
+- A rejected request isn't remembered. So a `register`, a `release` or an `add_name` that's sent again later is judged afresh, and may then be accepted.
 - A taken name that its applicant goes on to withdraw is shown as `withdrawn`.
 - `withdraw_name` on a released award is answered as it was before the release, except that a repeat gets the `released` notice.
 - The rules can't change for a desk that has started, because two awarded names might clash under the new ones.
 - A review is about one applicant's use of a name, since a family name or a brand may be allowed only to its owner. Two applicants who list the same name each get a review.
 - A review that never gives a verdict is tried again and never counts as a refusal, so those behind it keep waiting until the name is withdrawn.
-- A notice doesn't name the request that it answers, and withdrawing a fallback leaves a `waiting` notice just as it was. So a sender has to send such a withdrawal again after a crash.
+- A notice doesn't name the request that it answers, and adding or withdrawing a fallback leaves a `waiting` notice just as it was. So a sender has to send such a request again after a crash.
 - An application is rejected whole, and gets no place in line, if its id is blank or belongs to a different application, if it has no names or lists the very same name twice, or if a name has no words that count. So is one with a control character, or an override of text direction, in its id or a name. Failing those, so is one with a name that mixes alphabets, as README.md says.
 - Alphabets are judged before the desk's rules apply, so "Ромашка LLC" mixes them even if "llc" is ignored.
 - "№" and "µ" count towards mixing alphabets, as the Latin "No" and the Greek "μ". So an application for "Ромашка №1" or "µTech" is rejected.
@@ -34,7 +37,7 @@ None.
 - An applicant may list two names that clash with each other, since the reviewer may refuse just one.
 - A name is withdrawn by its exact text. Withdrawing every name makes the application unsuccessful, and the id of a closed application can't be used again.
 - A notice never reveals another applicant's id or names.
-- Requests and verdicts that arrive together get one notice for each application, with its latest standing. A withdrawal wins over an approval that arrives with it.
+- Requests and verdicts that arrive together get one notice for each application, with its latest standing. A withdrawal wins over an approval that arrives with it. An added name holds up a later applicant whose approval arrives with it, and is in time if it arrives with the loss of my last other name.
 - Blank lines are skipped, and rejected lines don't affect the exit code.
 - A review is the more promising, the fewer things must fall through before it's needed: the applicant's own higher choices, and earlier applicants who could receive that name. Ties go by arrival. Spare slots go to long shots, and a running review is stopped only if it can no longer matter or takes too long.
 - A review with no verdict is retried after 1 s, doubling up to 5 minutes. After five failures in one run it goes behind all the others. An answer of over 64 KB is no verdict.
