@@ -410,7 +410,7 @@ fn Clerk.notice(self, position: Size) -> Notice {
   claim is_true(result, @state.applications, position)
 
   application = @state.applications[position]
-  Application { id, choices, outcome, released_at } = application
+  Application { id, choices, outcome, released_at, .. } = application
   if released_at is not none and application.granted() is some(choice) {
     return :released(OneName { id, name: choice.name })
   }
@@ -559,7 +559,7 @@ spec fn has_verdict(history: [Changes], position: Int, rank: Int, status: Status
 
 // The notice gives the standing of the application at this position, and has only its own names.
 spec fn is_true(notice: Notice, line: [Application], position: Int) -> Bool {
-  Application { id, choices, outcome, released_at } = line.get(position) else return false
+  Application { id, choices, outcome, released_at, .. } = line.get(position) else return false
   if (notice is :released(_)) != (released_at is not none) { return false }
   match notice {
     :waiting(told) => told.id == id and outcome is :open and any rank, choice in choices {

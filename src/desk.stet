@@ -17,6 +17,7 @@ pub type Outcome = open | awarded(rank: Size) | unsuccessful | withdrawn | regis
 pub data Application {
   id: Text,
   choices: List<Choice>,
+  added: Size = 0,  // How many of the choices, at the end, were added after it arrived.
   outcome: Outcome = :open,
   // Once its name is released, the position of the first application to arrive after that.
   released_at: Size? = none,
@@ -24,9 +25,10 @@ pub data Application {
 
 // Who holds a key, and who has given it back.
 data Tenure {
-  award: Size? = none,     // The position of the award that's still held.
-  registrations: Int = 0,  // How many are still held.
-  free_from: Size = 0,     // The `released_at` of the latest release.
+  award: Size? = none,        // The position of the award that's still held.
+  registrations: Int = 0,     // How many are still held.
+  released: List<Size> = [],  // The positions of those who have given it back.
+  free_from: Size = 0,        // The `released_at` of the latest release.
 }
 
 pub type Desk {
@@ -53,12 +55,16 @@ pub type Desk {
   claim every position, application in @applications {
     is_deserved(@applications, position, application.choices, application.outcome)
   }
-  // Nobody loses their place in line or has their list changed, and a decision is final.
+  // Nobody loses their place in line, a list changes only by growing at its end, and a decision is
+  // final.
   claim every method { carries_on(old @applications, @applications) }
   // Only `release` takes a name from its holder.
   claim every method except [release] { keeps_names(old @applications, @applications) }
-  // An application starts with nothing reviewed, and only `set_status` changes that.
+  // Only `add_choice` lengthens a list.
+  claim every method except [add_choice] { keeps_lengths(old @applications, @applications) }
+  // A choice starts unreviewed, and only `set_status` changes that.
   claim every method except [set_status] { keeps_statuses(old @applications, @applications) }
+  claim every application in @applications { application.added <= application.choices.size }
   claim is_queue_of(@applications, @queue)
   // A registration has one name, and only a name that was given can have been released.
   claim every position, application in @applications {
@@ -82,9 +88,15 @@ pub type Desk {
     tenure_of(@tenures, key).registrations
       == @applications.count(application => holds_registration(application, key))
   }
-  claim every application in @applications {
+  claim every position, application in @applications {
     if given(application) is some(choice) and application.released_at is some(next) {
       next <= tenure_of(@tenures, choice.key).free_from
+        and tenure_of(@tenures, choice.key).released.has(position)
+    }
+  }
+  claim every key: Text {
+    every position in tenure_of(@tenures, key).released {
+      position < @applications.size and was_given(@applications[position], key)
     }
   }
   claim every key: Text {
@@ -129,6 +141,25 @@ pub fn Desk.is_awarded(self, key: Str) -> Bool {
   @tenures.get(key)?.award is not none
 }
 
+// Whether a later applicant has been awarded this key, and nothing else makes it taken for this
+// position. It can then be neither awarded here nor fairly passed over.
+pub fn Desk.is_overtaken(self, position: Size, key: Str) -> Bool {
+  require position < @applications.size and @applications[position].outcome is :open
+  claim result == went_to_later(@applications, position, key)
+
+  tenure = @tenures.get(key) else return false
+  if tenure.registrations > 0 or (tenure.award is some(holder) and holder < position) {
+    return false
+  }
+
+  if tenure.award is none and position >= tenure.free_from { return false }
+  not tenure.released.any(at => {
+    (at < position or @applications[at].outcome is :registered)
+      and @applications[at].released_at is some(next)
+      and position < next
+  })
+}
+
 // Puts an application at the back of the line.
 pub fn Desk.add(edit self, id: Str, take choices: List<Choice>) {
   proved require every choice in choices { choice.status is :unreviewed }
@@ -136,6 +167,17 @@ pub fn Desk.add(edit self, id: Str, take choices: List<Choice>) {
 
   @queue.push(@applications.size)
   @applications.push(Application { id, choices })
+}
+
+// Puts a choice at the end of an open application's list.
+pub fn Desk.add_choice(edit self, position: Size, take choice: Choice) {
+  require position < @applications.size and @applications[position].outcome is :open
+  proved require choice.status is :unreviewed
+  proved require not went_to_later(@applications, position, choice.key)
+  claim only_adds(old @applications, @applications, position, old choice)
+
+  @applications[position].choices.push(choice)
+  @applications[position].added += 1
 }
 
 // Records an existing company's name, which is then taken for every open application.
@@ -157,6 +199,7 @@ pub fn Desk.release(edit self, position: Size) {
   key = application.granted()?.key else panic("only a held name is released")
   edit tenure = @tenures[key]
   if application.outcome is :registered { tenure.registrations -= 1 } else { tenure.award = none }
+  tenure.released.push(position)
   tenure.free_from = @applications.size
   @applications[position].released_at = @applications.size
 }
@@ -346,6 +389,12 @@ pub spec fn is_taken_for(line: [Application], position: Int, key: Text) -> Bool 
   }
 }
 
+// The key isn't taken for this position, and yet a later applicant was awarded it.
+pub spec fn went_to_later(line: [Application], position: Int, key: Text) -> Bool {
+  not is_taken_for(line, position, key)
+    and any later, other in line { later > position and award(other)?.key == key }
+}
+
 spec fn could_receive(line: [Application], position: Int, key: Text) -> Bool {
   application = line.get(position) else return false
   application.outcome is :open and any choice in application.choices {
@@ -410,7 +459,8 @@ spec fn Desk.may_close(self, position: Int, outcome: Outcome) -> Bool {
 pub spec fn carries_on(before: [Application], after: [Application]) -> Bool {
   after.size >= before.size and every at, was in before {
     after[at].id == was.id
-      and has_same_names(was.choices, after[at].choices)
+      and starts_with_names(was.choices, after[at].choices)
+      and after[at].choices.size - after[at].added == was.choices.size - was.added
       and (was.outcome is :open
         or (after[at].outcome == was.outcome and after[at].choices == was.choices))
       and (was.released_at is none or after[at].released_at == was.released_at)
@@ -424,17 +474,26 @@ pub spec fn keeps_names(before: [Application], after: [Application]) -> Bool {
   }
 }
 
-spec fn has_same_names(before: [Choice], after: [Choice]) -> Bool {
-  after.size == before.size
+// No name has been added.
+pub spec fn keeps_lengths(before: [Application], after: [Application]) -> Bool {
+  every at, application in after {
+    application.added == if at < before.size { before[at].added } else { 0 }
+  }
+}
+
+spec fn starts_with_names(before: [Choice], after: [Choice]) -> Bool {
+  after.size >= before.size
     and every rank, was in before { after[rank].name == was.name and after[rank].key == was.key }
 }
 
 spec fn keeps_statuses(before: [Application], after: [Application]) -> Bool {
   every at, application in after {
-    if at < before.size {
-      application.choices == before[at].choices
-    } else {
-      every choice in application.choices { choice.status is :unreviewed }
+    every rank, choice in application.choices {
+      if at < before.size and rank < before[at].choices.size {
+        choice == before[at].choices[rank]
+      } else {
+        choice.status is :unreviewed
+      }
     }
   }
 }
@@ -450,12 +509,31 @@ pub spec fn only_marks(
   after.size == before.size
     and carries_on(before, after)
     and keeps_names(before, after)
+    and keeps_lengths(before, after)
     and every at, was in before {
       after[at].outcome == was.outcome and every place, choice in was.choices {
         after[at].choices[place].status
           == if at == position and place == rank { status } else { choice.status }
       }
     }
+}
+
+// One list has one more choice at its end, and nothing else has changed.
+pub spec fn only_adds(
+  before: [Application],
+  after: [Application],
+  position: Int,
+  choice: Choice,
+) -> Bool {
+  after.size == before.size and every at, was in before {
+    if at == position {
+      after[at].choices == was.choices + [choice]
+        and after[at].added == was.added + 1
+        and Application { ..after[at], choices: was.choices, added: was.added } == was
+    } else {
+      after[at] == was
+    }
+  }
 }
 
 pub spec fn only_withdraws(before: [Application], after: [Application], position: Int) -> Bool {
@@ -480,6 +558,7 @@ pub spec fn only_releases(before: [Application], after: [Application], position:
 pub spec fn only_decides(before: [Application], after: [Application]) -> Bool {
   after.size == before.size and every at, was in before {
     after[at].choices == was.choices
+      and after[at].added == was.added
       and after[at].released_at == was.released_at
       and (after[at].outcome is :withdrawn) == (was.outcome is :withdrawn)
   }

@@ -56,6 +56,28 @@ test "one verdict can push a whole chain onto its fallbacks" {
   expect state.outcomes() == [:awarded(0), :awarded(1), :awarded(1), :unsuccessful]
 }
 
+test "an added choice keeps its applicant's place, and holds up a later approval" {
+  var state = desk_with(["a", "b"])
+  state.set_status(1, 0, :approved)
+  state.add_choice(0, Choice { name: "b", key: "b" })
+  expect state.settle().is_empty()
+
+  state.set_status(0, 0, :refused(""))
+  state.set_status(0, 1, :approved)
+  _ = state.settle()
+  expect state.outcomes() == [:awarded(1), :unsuccessful]
+}
+
+test "a later award overtakes an applicant, even once it's released, and an earlier one doesn't" {
+  var state = desk_with(["a", "b", "c"])
+  state.set_status(1, 0, :approved)
+  expect not state.is_overtaken(0, "b")
+
+  _ = state.settle()
+  if each(false, true) { state.release(1) }
+  expect state.is_overtaken(0, "b") and not state.is_overtaken(2, "b")
+}
+
 test "a settled desk's queue has just the open applications" (steps: List<Step>) {
   var state = Desk()
   for step in steps {

@@ -17,6 +17,7 @@ pub type Word = a | b | c | d
 // A step's numbers pick among the applications and choices that exist by then.
 pub type Step =
   | apply(List<Word>)
+  | add_name(u8, Word)
   | approve(u8, u8)
   | refuse(u8, u8)
   | delay(u8, u8)
@@ -28,6 +29,12 @@ pub fn take_step(edit state: Desk, step: Step) -> Bool {
   match step {
     :apply(words) => {
       state.add("", words.first_items(4).map(word => Choice { name: word.name, key: word.name }))
+      true
+    }
+    :add_name(who, word) => {
+      position = pick_open(state, who) else return false
+      if state.is_overtaken(position, word.name) { return false }
+      state.add_choice(position, Choice { name: word.name, key: word.name })
       true
     }
     :approve(who, which) => mark(edit state, who, which, :approved)
