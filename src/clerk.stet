@@ -3,7 +3,8 @@
 import json
 import ./desk {
   Application, Choice, Desk, Outcome, Status, carries_on, given, holds_award, is_settled,
-  is_taken_for, only_decides, only_marks, only_releases, only_withdraws,
+  is_taken_for, keeps_lengths, only_adds, only_decides, only_marks, only_releases, only_withdraws,
+  went_to_later,
 }
 import ./messages {
   Applicant, Awarded, Form, Notice, OneName, PassedOver, Rejected, Request, Unsuccessful, Waiting,
@@ -39,6 +40,10 @@ pub type Clerk {
   claim every method { identical(@matcher, old @matcher) }
   // The desk is never swapped for one that has forgotten something.
   claim every method { carries_on(old @state.applications, @state.applications) }
+  // A list grows only by a request, now or in an earlier run.
+  claim every method except [read_line, catch_up] {
+    keeps_lengths(old @state.applications, @state.applications)
+  }
   // A name is approved or refused only by hearing of it, now or in an earlier run.
   claim every method except [hear, catch_up] {
     verdicts_come_from([], old @state.applications, @state.applications)
@@ -276,6 +281,7 @@ fn Clerk.carry_out(edit self, request: Request) {
     :status(_) => false
     :register(one) => @register(one)
     :release(applicant) => @release(@position_of(applicant.id))
+    :add_name(one) => @add_name(@position_of(one.id), one.name)
   }
 
   if is_change { @events.push(:request(request)) }
@@ -302,10 +308,7 @@ fn Clerk.apply(edit self, form: Form) -> Bool {
   }
 
   choices = form.names.map(name => @choice(name))
-  if form.names.first_where(name => @matcher.mixes_alphabets(name)) is some(mixed) {
-    fail Rejection { reason: "{json.quote(mixed)} mixes alphabets" }
-  }
-
+  for name in form.names { @check_alphabets(name) }
   @positions[form.id] = @state.applications.size
   @state.add(form.id, choices)
   true
@@ -324,18 +327,38 @@ fn Clerk.register(edit self, one: OneName) -> Bool {
 
   check_id(one.id)
   choice = @choice(one.name)
-  if @state.is_awarded(choice.key) {
-    fail Rejection { reason: "{json.quote(one.name)} clashes with an award" }
-  }
-
+  if @state.is_awarded(choice.key) { fail clash_with_award(one.name) }
   @positions[one.id] = @state.applications.size
   @state.register(one.id, choice)
   true
 }
 
+fn Clerk.add_name(edit self, position: Size, name: Str) -> Bool {
+  // It's turned away only for the reasons in README.md.
+  claim succeeds == is_addable(name, @matcher, old @state.applications, position)
+
+  application = @state.applications[position]
+
+  // A registration is closed, whichever name is sent.
+  if application.outcome is :registered { check_open(application) }
+  if application.choices.any(choice => choice.name == name) { return false }
+  check_open(application)
+  choice = @choice(name)
+  @check_alphabets(name)
+  if @state.is_overtaken(position, choice.key) { fail clash_with_award(name) }
+  @state.add_choice(position, choice)
+  true
+}
+
+fn clash_with_award(name: Str) -> Rejection {
+  Rejection { reason: "{json.quote(name)} clashes with an award" }
+}
+
+// A repeat has just the names that were first sent, and none that were added.
 fn check_is_repeat(first: Application, sent_names: [Text], is_registration: Bool) {
+  first_choices = first.choices[..first.choices.size - first.added]
   if (first.outcome is :registered) != is_registration
-      or first.choices.map(choice => choice.name) != sent_names {
+      or first_choices.map(choice => choice.name) != sent_names {
     fail Rejection { reason: "another application has this id" }
   }
 }
@@ -355,6 +378,12 @@ fn Clerk.choice(self, name: Str) -> Choice {
   key = @matcher.key(name)
     else fail Rejection { reason: "{json.quote(name)} has no words that count" }
   Choice { name, key }
+}
+
+fn Clerk.check_alphabets(self, name: Str) {
+  if @matcher.mixes_alphabets(name) {
+    fail Rejection { reason: "{json.quote(name)} mixes alphabets" }
+  }
 }
 
 // The reviewer reads a line for each, and an override of direction could make one name look like
@@ -451,6 +480,7 @@ spec fn is_carried_out(request: Request, before: [Application], after: [Applicat
       after.size == before.size + 1
         and after[..before.size] == before
         and is_as_sent(after[before.size], form)
+        and after[before.size].added == 0
         and after[before.size].outcome is :open
     }
     :withdraw(applicant) => any at, was in before {
@@ -479,12 +509,24 @@ spec fn is_carried_out(request: Request, before: [Application], after: [Applicat
       was.id == applicant.id
         and if was.released_at is none { only_releases(before, after, at) } else { after == before }
     }
+    :add_name(one) => any at, was in before {
+      was.id == one.id
+        and if lists(was, one.name) {
+          after == before
+        } else {
+          after.get(at)?.choices.last() is some(choice)
+            and choice.name == one.name
+            and choice.status is :unreviewed
+            and only_adds(before, after, at, choice)
+        }
+    }
   }
 }
 
 spec fn is_as_sent(application: Application, form: Form) -> Bool {
   application.id == form.id
-    and application.choices.size == form.names.size
+    and form.names.size <= application.choices.size
+    and application.choices.size - application.added == form.names.size
     and every rank, name in form.names { application.choices[rank].name == name }
 }
 
@@ -500,6 +542,20 @@ spec fn is_registrable(one: OneName, matcher: Matcher, line: [Application]) -> B
     and is_printable(one.name)
     and matcher.key(one.name) is some(key)
     and every application in line { not holds_award(application, key) }
+}
+
+spec fn lists(application: Application, name: Str) -> Bool {
+  any choice in application.choices { choice.name == name }
+}
+
+spec fn is_addable(name: Str, matcher: Matcher, line: [Application], position: Int) -> Bool {
+  application = line.get(position) else return false
+  if lists(application, name) { return application.outcome is not :registered }
+  application.outcome is :open
+    and is_printable(name)
+    and matcher.key(name) is some(key)
+    and not matcher.mixes_alphabets(name)
+    and not went_to_later(line, position, key)
 }
 
 spec fn is_acceptable(form: Form, matcher: Matcher) -> Bool {

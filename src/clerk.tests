@@ -82,6 +82,7 @@ test "a repeated request changes nothing, and gets the same answer" {
     `{"type":"withdraw","id":"badr"}`,
     `{"type":"withdraw_name","id":"badr","name":"Oasis"}`,
     `{"type":"status","id":"badr"}`,
+    `{"type":"add_name","id":"badr","name":"Pearl"}`,
   )
   first = clerk.ask(line)
   before = copy clerk.state.applications
@@ -186,13 +187,14 @@ test "a history that would now end differently is refused" {
 fn draw_request(edit rng: Rng, sent: [Request], id_count: Int) -> Request {
   id = "{rng.below(id_count)}"
   names = List.filled_by(1 + rng.below(3), _ => all_names[rng.below(all_names.size)])
-  match rng.below(16) {
+  match rng.below(20) {
     0 => :withdraw(Applicant { id })
     1 => :status(Applicant { id })
     2 | 3 => rng.choice(sent) else :status(Applicant { id })
     4..=7 => :withdraw_name(OneName { id, name: names[0] })
     8 => :register(OneName { id, name: names[0] })
     9..=11 => :release(Applicant { id })
+    12..=15 => :add_name(OneName { id, name: names[0] })
     else => :apply(Form { id, names })
   }
 }
@@ -370,4 +372,118 @@ test "catching up on a release doesn't award a name that its round then register
   second = clerk.finish_round().changes
   expect second.events.size == 4 and next.catch_up([first, second])
   expect next.state.applications == clerk.state.applications
+}
+
+fn add_name(id: Str, name: Str) -> Text { json.encode(Request.add_name(OneName { id, name })) }
+
+// Also checks that the request changes nothing.
+fn Clerk.reason_to_reject(edit self, line: Str) -> Text {
+  before = copy @state.applications
+  @read_line(1, line)
+  [:rejected(rejected)] = @finish_round().notices else panic("expected one rejection")
+  expect @state.applications == before
+  rejected.reason
+}
+
+test "a name that arrives with the verdict that would close its application is still added" {
+  var clerk = with_amal_and_badr()
+  _ = clerk.tell(0, 0, :refused(""))
+  (verdict, standing) = each(
+    (Verdict.refused(""), `{"type":"waiting","id":"amal","name":"Pearl"`),
+    (Verdict.approved, `{"type":"awarded","id":"amal","name":"Noor"`),
+  )
+  clerk.hear(ChoiceId { position: 0, rank: 1 }, verdict)
+  expect clerk.ask(add_name("amal", "Pearl"))[0].starts_with(standing)
+  expect clerk.state.applications[0].choices.map(choice => copy choice.name)
+    == ["Falcon", "Noor", "Pearl"]
+}
+
+test "an added name holds up a later applicant whose approval arrives with it" {
+  var clerk = with_amal_and_badr()
+  _ = clerk.tell(1, 0, :refused(""))
+  clerk.hear(ChoiceId { position: 1, rank: 1 }, :approved)
+  expect clerk.ask(add_name("amal", "Oasis LLC")) == [
+    `{"type":"waiting","id":"amal","name":"Falcon","obstacles":["review"],"passed_over":[]}`,
+    `{"type":"waiting","id":"badr","name":"Oasis","obstacles":["earlier_fallback"],"passed_over":[{"name":"Nour LLC","why":"refused"}]}`,
+  ]
+}
+
+test "a name that's already listed only repeats the notice, and doesn't come back" {
+  var clerk = with_amal_and_badr()
+  _ = match each(0..4) {
+    0 => clerk.tell(0, 0, :refused(""))
+    1 => clerk.tell(0, 0, :approved)
+    2 => clerk.ask(`{"type":"withdraw_name","id":"amal","name":"Falcon"}`)
+    else => clerk.ask(`{"type":"withdraw","id":"amal"}`)
+  }
+
+  standing = clerk.ask(`{"type":"status","id":"amal"}`)
+  before = copy clerk.state.applications
+  expect clerk.ask(add_name("amal", "Falcon")) == standing and clerk.state.applications == before
+}
+
+test "a name that can't be added is rejected for its first fault" {
+  (id, name, reason) = each(
+    ("x", "LLC", "no application has this id"),
+    ("L-7", "Noor LLC", "the application is closed"),
+    ("amal", "LLC", "the application is closed"),
+    ("amal", "FALCON", "the application is closed"),
+    ("badr", "\n", `"\n" has a control character`),
+    ("badr", "Nооr\n", `"Nооr\n" has a control character`),
+    ("badr", "LLC", `"LLC" has no words that count`),
+    ("badr", "Nооr", `"Nооr" mixes alphabets`),
+  )
+  var clerk = with_amal_and_badr()
+  _ = clerk.tell(0, 0, :approved)
+  _ = clerk.ask(noor)
+  expect clerk.reason_to_reject(add_name(id, name)) == reason
+}
+
+test "only the original application is a repeat, once a name has been added" {
+  var clerk = with_amal_and_badr()
+  standing = clerk.ask(add_name("amal", "Pearl"))
+  expect clerk.ask(amal) == standing
+  other = each(amal.replace(`]`, `,"Pearl"]`), amal.replace(`,"Noor"`, ""))
+  expect clerk.reason_to_reject(other) == "another application has this id"
+}
+
+// Amal still waits, and Badr has been awarded "Oasis".
+fn with_later_award() -> Clerk {
+  var clerk = with_amal_and_badr()
+  _ = clerk.tell(1, 0, :refused(""))
+  _ = clerk.tell(1, 1, :approved)
+  clerk
+}
+
+test "a name that a later applicant was awarded can't be added, even once it's released" {
+  var clerk = with_later_award()
+  if each(false, true) { _ = clerk.ask(release("badr")) }
+  expect clerk.reason_to_reject(add_name("amal", "OASIS")) == `"OASIS" clashes with an award`
+}
+
+test "a name that a later applicant was awarded is added if a registration took it too" {
+  var clerk = with_later_award()
+  for line in [release("badr")[..], `{"type":"register","id":"L-8","name":"Oasis"}`] {
+    _ = clerk.ask(line)
+  }
+
+  if each(false, true) { _ = clerk.ask(release("L-8")) }
+  _ = clerk.ask(add_name("amal", "OASIS"))
+  _ = clerk.tell(0, 0, :refused(""))
+  expect clerk.tell(0, 1, :refused(""))[0].ends_with(`{"name":"OASIS","why":"taken"}]}`)
+}
+
+test "a name that's added after its release is still taken, whoever has won it since" {
+  var clerk = Clerk(Matcher(rules))
+  _ = clerk.ask(each(noor, `{"type":"apply","id":"L-7","names":["Noor"]}`))
+  _ = clerk.tell(0, 0, :approved)
+  for line in [`{"type":"apply","id":"dana","names":["Pearl"]}`, release("L-7")[..], badr] {
+    _ = clerk.ask(line)
+  }
+
+  if each(false, true) { _ = clerk.tell(2, 0, :approved) }
+  _ = clerk.ask(add_name("dana", "Nur"))
+  expect clerk.tell(1, 0, :refused("")) == [
+    `{"type":"unsuccessful","id":"dana","passed_over":[{"name":"Pearl","why":"refused"},{"name":"Nur","why":"taken"}]}`,
+  ]
 }

@@ -9,6 +9,7 @@ pub type Request =
   | status(Applicant)
   | register(OneName)
   | release(Applicant)
+  | add_name(OneName)
 
 pub data Form { id: Text, names: List<Text> }
 pub data Applicant { id: Text }
@@ -40,6 +41,6 @@ pub fn Request.id(self) -> Str {
   match self {
     :apply(form) => form.id
     :withdraw(applicant) | :status(applicant) | :release(applicant) => applicant.id
-    :withdraw_name(one) | :register(one) => one.id
+    :withdraw_name(one) | :register(one) | :add_name(one) => one.id
   }
 }

@@ -9,16 +9,14 @@ import ./outlook { ChoiceId, Obstacle }
 // Names clash if they begin with the same letter, once "LLC" and spellings are dealt with.
 pub const all_names: List<Text> = ["Noor", "Nour LLC", "Oasis", "OASIS", "Pearl", "Falcon"]
 
-data Entry {
-  name: Text,
-  verdict: Verdict? = none,
-  is_withdrawn: Bool = false,
-  is_taken: Bool = false,
-}
+data Entry { name: Text, verdict: Verdict? = none, is_withdrawn: Bool = false }
 
 data File {
   id: Text,
   entries: List<Entry>,
+  first_names: List<Text> = [],
+  taken: Set<u8> = Set(),  // By a registration or an earlier applicant.
+  won_by_later: Set<u8> = Set(),
   is_withdrawn: Bool = false,
   registered: Text? = none,
   awarded: Text? = none,
@@ -45,11 +43,15 @@ pub fn PlainClerk.held_names(self) -> List<Request> {
 }
 
 fn PlainClerk.mark_taken(edit self) {
-  held = @files.filter_map(file => file.held()?.get(0))
-  for position in 0..@files.size {
-    if not @is_open(position) { continue }
-    for edit entry in @files[position].entries {
-      if held.has(entry.name[0]) { entry.is_taken = true }
+  for holder in 0..@files.size {
+    letter = @files[holder].held()?.get(0) else continue
+    for position in 0..@files.size {
+      if not @is_open(position) { continue }
+      if holder < position or @files[holder].registered is not none {
+        @files[position].taken.add(letter)
+      } else {
+        @files[position].won_by_later.add(letter)
+      }
     }
   }
 }
@@ -65,7 +67,8 @@ fn PlainClerk.is_open(self, position: Size) -> Bool {
 pub fn PlainClerk.accepts(edit self, request: Request) -> Bool {
   if request is :apply(form) and not @files.any(file => file.id == form.id) {
     if form.names.is_empty() or Set.of(form.names).size < form.names.size { return false }
-    @files.push(File { id: form.id, entries: form.names.map(name => Entry { name }) })
+    entries = form.names.map(name => Entry { name })
+    @files.push(File { id: form.id, entries, first_names: form.names })
   }
 
   if request is :register(one) and not @files.any(file => file.id == one.id) {
@@ -81,7 +84,7 @@ pub fn PlainClerk.accepts(edit self, request: Request) -> Bool {
   is_open = @is_open(position)
   edit file = @files[position]
   match request {
-    :apply(form) => if file.entries.map(entry => entry.name) != form.names { return false }
+    :apply(form) => if file.first_names != form.names { return false }
     :withdraw(_) => {
       if not is_open and not file.is_withdrawn { return false }
       file.is_withdrawn = true
@@ -98,6 +101,11 @@ pub fn PlainClerk.accepts(edit self, request: Request) -> Bool {
     :release(_) => {
       if file.held() is none and not file.is_released { return false }
       file.is_released = true
+    }
+    :add_name(one) => if not file.entries.any(entry => entry.name == one.name) {
+      if not is_open { return false }
+      if file.won_by_later.has(one.name[0]) and not file.taken.has(one.name[0]) { return false }
+      file.entries.push(Entry { name: one.name })
     }
   }
 
@@ -140,7 +148,7 @@ fn Line.serve(edit self, file: File) -> Notice {
 
   if file.registered is some(name) { return :registered(OneName { id, name }) }
   if file.is_withdrawn { return :withdrawn(Applicant { id }) }
-  left = file.entries.filter(entry => not entry.is_out() and not entry.is_taken)
+  left = file.entries.filter(entry => not entry.is_out() and not file.taken.has(entry.name[0]))
   best = left.first()
     else return :unsuccessful(Unsuccessful { id, passed_over: file.entries.map(passed) })
   passed_over = file.entries[..file.entries.find(best) else 0].map(passed)
