@@ -14,12 +14,17 @@ const command = "--desk desk --rules rules --reviewer review"
 
 // An id such as "amal 30" makes each of that applicant's reviews take 30 s. Royal names are
 // refused, a family name is approved only for that family, and one with "Crash" in it never gets a
-// verdict.
+// verdict. The owner's examples have ids such as "echo refused #3", which are also their verdicts.
 fn reviewer(_program: Str) -> u8 {
   input = io.read_stdin() catch _ { return 1 }
   [name, id] = input.utf8_lossy().lines().map(line => copy line) else return 1
   _ = tasks.sleep(Duration.from_seconds(id.words().last()?.to_int() else 1))
   if name.contains("Crash") { return 1 }
+  if id.starts_with("echo refused") {
+    Console.print("refused")
+    return 0
+  }
+
   needs_consent = name.contains("Royal") or (name.contains("Haddad") and not id.contains("haddad"))
   Console.print(if needs_consent { "refused: needs consent" } else { "approved" })
   0
@@ -762,9 +767,11 @@ fn expect_notices(requests: [Str], notices: [Str]) {
   expect ran.exit_code == 0 and ran.stdout == lines(notices)
 }
 
+const owners_rules = `{"same_spellings":[["u","oo","ou"]],"ignored_words":["al","llc"]}`
+
 test "the owner's worked example of the register" with scenarios {
   with_tool(() => {
-    write_file("rules", `{"same_spellings":[["u","oo","ou"]],"ignored_words":["al","llc"]}`)
+    write_file("rules", owners_rules)
     expect_notices(
       [
         `{"type":"apply","id":"echo approved #1","names":["Al Nour","Oasis"]}`,
@@ -882,5 +889,149 @@ test "the owner's worked example of the register" with scenarios {
         `{"type":"register","id":"echo approved #7","name":"Pearl"}`,
       ]),
     }
+  })
+}
+
+test "added names are fallbacks, in the order that they came" with scenarios {
+  with_tool(() => {
+    write_file("rules", owners_rules)
+    expect_notices(
+      [
+        `{"type":"apply","id":"echo approved #1","names":["Pearl"]}`,
+        `{"type":"add_name","id":"echo approved #1","name":"Dune"}`,
+        `{"type":"add_name","id":"echo approved #1","name":"Oasis"}`,
+        `{"type":"withdraw_name","id":"echo approved #1","name":"Pearl"}`,
+        `{"type":"apply","id":"echo approved #2","names":["Falcon"]}`,
+        `{"type":"add_name","id":"echo approved #2","name":"Creek"}`,
+        `{"type":"apply","id":"echo refused #3","names":["Kite"]}`,
+        `{"type":"add_name","id":"echo refused #3","name":"Palm"}`,
+      ],
+      [
+        `{"type":"waiting","id":"echo approved #1","name":"Dune","obstacles":["review"],"passed_over":[{"name":"Pearl","why":"withdrawn"}]}`,
+        `{"type":"waiting","id":"echo approved #2","name":"Falcon","obstacles":["review"],"passed_over":[]}`,
+        `{"type":"waiting","id":"echo refused #3","name":"Kite","obstacles":["review"],"passed_over":[]}`,
+        `{"type":"awarded","id":"echo approved #1","name":"Dune","passed_over":[{"name":"Pearl","why":"withdrawn"}]}`,
+        `{"type":"awarded","id":"echo approved #2","name":"Falcon","passed_over":[]}`,
+        `{"type":"waiting","id":"echo refused #3","name":"Palm","obstacles":["review"],"passed_over":[{"name":"Kite","why":"refused"}]}`,
+        `{"type":"unsuccessful","id":"echo refused #3","passed_over":[{"name":"Kite","why":"refused"},{"name":"Palm","why":"refused"}]}`,
+      ],
+    )
+  })
+}
+
+test "an added name holds up a later applicant until it can't be needed" with scenarios {
+  with_tool(() => {
+    write_file("rules", owners_rules)
+    expect_notices(
+      [
+        `{"type":"apply","id":"echo approved #1","names":["Pearl"]}`,
+        `{"type":"apply","id":"echo approved #2","names":["Noor","Oasis"]}`,
+        `{"type":"add_name","id":"echo approved #1","name":"Nour LLC"}`,
+      ],
+      [
+        `{"type":"waiting","id":"echo approved #1","name":"Pearl","obstacles":["review"],"passed_over":[]}`,
+        `{"type":"waiting","id":"echo approved #2","name":"Noor","obstacles":["review","earlier_fallback"],"passed_over":[]}`,
+        `{"type":"awarded","id":"echo approved #1","name":"Pearl","passed_over":[]}`,
+        `{"type":"waiting","id":"echo approved #2","name":"Noor","obstacles":["review"],"passed_over":[]}`,
+        `{"type":"awarded","id":"echo approved #2","name":"Noor","passed_over":[]}`,
+      ],
+    )
+  })
+}
+
+test "an added name is awarded ahead of a later applicant" with scenarios {
+  with_tool(() => {
+    write_file("rules", owners_rules)
+    expect_notices(
+      [
+        `{"type":"apply","id":"echo approved #1","names":["Pearl"]}`,
+        `{"type":"apply","id":"echo approved #2","names":["Noor","Oasis"]}`,
+        `{"type":"add_name","id":"echo approved #1","name":"Nour LLC"}`,
+        `{"type":"register","id":"L-7","name":"Pearl LLC"}`,
+      ],
+      [
+        `{"type":"waiting","id":"echo approved #1","name":"Nour LLC","obstacles":["review"],"passed_over":[{"name":"Pearl","why":"taken"}]}`,
+        `{"type":"waiting","id":"echo approved #2","name":"Noor","obstacles":["review","earlier_choice"],"passed_over":[]}`,
+        `{"type":"registered","id":"L-7","name":"Pearl LLC"}`,
+        `{"type":"awarded","id":"echo approved #1","name":"Nour LLC","passed_over":[{"name":"Pearl","why":"taken"}]}`,
+        `{"type":"waiting","id":"echo approved #2","name":"Oasis","obstacles":["review"],"passed_over":[{"name":"Noor","why":"taken"}]}`,
+        `{"type":"awarded","id":"echo approved #2","name":"Oasis","passed_over":[{"name":"Noor","why":"taken"}]}`,
+      ],
+    )
+  })
+}
+
+test "an added name can be taken, and a withdrawn one doesn't come back" with scenarios {
+  with_tool(() => {
+    write_file("rules", owners_rules)
+    expect_notices(
+      [
+        `{"type":"register","id":"L-7","name":"Al Noor"}`,
+        `{"type":"apply","id":"echo approved #1","names":["Dune"]}`,
+        `{"type":"apply","id":"echo approved #2","names":["Pearl"]}`,
+        `{"type":"add_name","id":"echo approved #2","name":"Nour"}`,
+        `{"type":"add_name","id":"echo approved #2","name":"Dune LLC"}`,
+        `{"type":"add_name","id":"echo approved #2","name":"Oasis"}`,
+        `{"type":"withdraw_name","id":"echo approved #2","name":"Pearl"}`,
+        `{"type":"add_name","id":"echo approved #2","name":"Pearl"}`,
+      ],
+      [
+        `{"type":"registered","id":"L-7","name":"Al Noor"}`,
+        `{"type":"waiting","id":"echo approved #1","name":"Dune","obstacles":["review"],"passed_over":[]}`,
+        `{"type":"waiting","id":"echo approved #2","name":"Dune LLC","obstacles":["review","earlier_choice"],"passed_over":[{"name":"Pearl","why":"withdrawn"},{"name":"Nour","why":"taken"}]}`,
+        `{"type":"awarded","id":"echo approved #1","name":"Dune","passed_over":[]}`,
+        `{"type":"waiting","id":"echo approved #2","name":"Oasis","obstacles":["review"],"passed_over":[{"name":"Pearl","why":"withdrawn"},{"name":"Nour","why":"taken"},{"name":"Dune LLC","why":"taken"}]}`,
+        `{"type":"awarded","id":"echo approved #2","name":"Oasis","passed_over":[{"name":"Pearl","why":"withdrawn"},{"name":"Nour","why":"taken"},{"name":"Dune LLC","why":"taken"}]}`,
+      ],
+    )
+  })
+}
+
+test "wrong additions are rejected, and repeats are still known after a restart" with scenarios {
+  with_tool(() => {
+    write_file("rules", owners_rules)
+    expect_notices(
+      [
+        `{"type":"register","id":"L-7","name":"Falcon"}`,
+        `{"type":"apply","id":"echo approved #1","names":["Pearl"]}`,
+        `{"type":"apply","id":"echo approved #2","names":["Dune"]}`,
+        `{"type":"withdraw","id":"echo approved #2"}`,
+        `{"type":"add_name","id":"nobody","name":"Oasis"}`,
+        `{"type":"add_name","id":"L-7","name":"Falcon"}`,
+        `{"type":"add_name","id":"echo approved #2","name":"Al LLC"}`,
+        `{"type":"add_name","id":"echo approved #1","name":"Al LLC"}`,
+        `{"type":"add_name","id":"echo approved #1","name":"Ромашка LLC"}`,
+        `{"type":"add_name","id":"echo approved #1","name":"PEARL"}`,
+        `{"type":"add_name","id":"echo approved #1","name":"Creek"}`,
+        `{"type":"withdraw_name","id":"echo approved #1","name":"Pearl"}`,
+      ],
+      [
+        `{"type":"rejected","line":5,"id":"nobody","reason":"no application has this id"}`,
+        `{"type":"rejected","line":6,"id":"L-7","reason":"the application is closed"}`,
+        `{"type":"rejected","line":7,"id":"echo approved #2","reason":"the application is closed"}`,
+        `{"type":"rejected","line":8,"id":"echo approved #1","reason":"\"Al LLC\" has no words that count"}`,
+        `{"type":"rejected","line":9,"id":"echo approved #1","reason":"\"Ромашка LLC\" mixes alphabets"}`,
+        `{"type":"registered","id":"L-7","name":"Falcon"}`,
+        `{"type":"waiting","id":"echo approved #1","name":"PEARL","obstacles":["review"],"passed_over":[{"name":"Pearl","why":"withdrawn"}]}`,
+        `{"type":"withdrawn","id":"echo approved #2"}`,
+        `{"type":"awarded","id":"echo approved #1","name":"PEARL","passed_over":[{"name":"Pearl","why":"withdrawn"}]}`,
+      ],
+    )
+
+    expect_notices(
+      [
+        `{"type":"apply","id":"echo approved #1","names":["Pearl"]}`,
+        `{"type":"add_name","id":"echo approved #1","name":"Creek"}`,
+        `{"type":"add_name","id":"echo approved #1","name":"Oasis"}`,
+        `{"type":"apply","id":"echo approved #1","names":["Pearl","PEARL","Creek"]}`,
+        `{"type":"add_name","id":"echo approved #2","name":"Dune"}`,
+      ],
+      [
+        `{"type":"rejected","line":3,"id":"echo approved #1","reason":"the application is closed"}`,
+        `{"type":"rejected","line":4,"id":"echo approved #1","reason":"another application has this id"}`,
+        `{"type":"awarded","id":"echo approved #1","name":"PEARL","passed_over":[{"name":"Pearl","why":"withdrawn"}]}`,
+        `{"type":"withdrawn","id":"echo approved #2"}`,
+      ],
+    )
   })
 }

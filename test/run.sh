@@ -95,6 +95,31 @@ for reviewer in ./missing ./rules.json ./desk ./review/ ./review/run ./loop "./$
   grep -qF "the reviewer won't start" errors
 done
 
+# Added names keep their place when a run stops before any review.
+cat > more <<'END'
+{"type":"apply","id":"echo approved #1","names":["Pearl"]}
+{"type":"apply","id":"echo approved #2","names":["Noor"]}
+{"type":"add_name","id":"echo approved #1","name":"Nour LLC"}
+{"type":"withdraw_name","id":"echo approved #1","name":"Pearl"}
+{"type":"add_name","id":"echo approved #2","name":"Oasis"}
+END
+cat > expected <<'END'
+{"type":"waiting","id":"echo approved #1","name":"Nour LLC","obstacles":["review"],"passed_over":[{"name":"Pearl","why":"withdrawn"}]}
+{"type":"waiting","id":"echo approved #2","name":"Noor","obstacles":["review","earlier_choice"],"passed_over":[]}
+END
+status=0
+"$PROGRAM" --desk added --rules rules.json --reviewer ./missing < more > notices || status=$?
+test $status = 2
+diff expected notices
+
+cat >> expected <<'END'
+{"type":"awarded","id":"echo approved #1","name":"Nour LLC","passed_over":[{"name":"Pearl","why":"withdrawn"}]}
+{"type":"waiting","id":"echo approved #2","name":"Oasis","obstacles":["review"],"passed_over":[{"name":"Noor","why":"taken"}]}
+{"type":"awarded","id":"echo approved #2","name":"Oasis","passed_over":[{"name":"Noor","why":"taken"}]}
+END
+"$PROGRAM" --desk added --rules rules.json --reviewer sh --reviews 1 < /dev/null > notices
+diff expected notices
+
 # Input that can't be read isn't taken for input that has ended.
 status=0
 "$PROGRAM" --desk other --rules rules.json --reviewer ./review < . 2> errors || status=$?
