@@ -1035,3 +1035,69 @@ test "wrong additions are rejected, and repeats are still known after a restart"
     )
   })
 }
+
+fn add_name(id: Str, name: Str) -> Text {
+  json.encode(Request.add_name(OneName { id, name })) + "\n"
+}
+
+test "an added name gets its own review, and the running ones carry on" with scenarios {
+  with_tool(() => {
+    worker = start_command(command)
+    worker.type_text(apply("amal 30", ["Royal Falcon"]) + apply("badr 25", ["Nour", "Oasis"]))
+    wait(20s)
+    worker.type_text(add_name("amal 30", "Noor"))
+    wait(15s)
+    expect worker.stdout().contains(`"id":"amal 30","name":"Noor","obstacles":["review"]`)
+    expect decisions(worker.stdout()).is_empty()
+
+    wait(20s)
+    expect decisions(worker.stdout()) == ["amal 30=Noor", "badr 25=Oasis"]
+  })
+}
+
+test "an old desk checks an added name under its own matching" with scenarios {
+  with_tool(() => {
+    save_old_desk()
+    input = apply("a", ["Royal"]) + add_name("a", "SOREN") + add_name("a", "ΟΚ Trading")
+    expect decisions(run_command(command, input: input).stdout) == ["a=ΟΚ Trading"]
+    expect decisions(run_command(command, input: status("a")).stdout) == ["a=ΟΚ Trading"]
+  })
+}
+
+test "a later applicant keeps an award that an earlier one tries to add, after a restart too"
+    with scenarios {
+  with_tool(() => {
+    worker = start_command(command)
+    worker.type_text(apply("amal 30", ["Royal"]) + apply("badr 1", ["Noor"]))
+    wait(5s)
+    worker.type_text(add_name("amal 30", "Nour") + add_name("amal 30", "Oasis"))
+    wait(5s)
+    rejection = `"id":"amal 30","reason":"\"Nour\" clashes with an award"`
+    expect worker.stdout().contains(rejection)
+
+    power_loss()
+    ran = run_command(command, input: add_name("amal 30", "Nour"))
+    expect ran.stdout.contains(rejection) and decisions(ran.stdout) == ["amal 30=Oasis"]
+    expect run_command(list_command)
+      == CommandResult { stdout: register("amal 30", "Oasis") + register("badr 1", "Noor") }
+  })
+}
+
+test "whatever fails, an added name that was answered stays on its list" with scenarios {
+  with_tool(() => {
+    // Both are left waiting, each for a first choice that never gets a verdict.
+    line = apply("a", ["Crash", "Royal"]) + apply("b", ["Crash Two", "Nour", "Oasis"])
+    expect run_command(command, input: line).exit_code == 3
+    first = simulate(() => run_command(command, input: add_name("a", "Noor")))
+    power_loss()
+
+    // A start tells each applicant once, so a second notice of theirs is the answer.
+    is_answered = first.stdout.lines().count(notice => notice.contains(`"id":"a"`)) > 1
+    withdrawals = lines([
+      `{"type":"withdraw_name","id":"a","name":"Crash"}`,
+      `{"type":"withdraw_name","id":"b","name":"Crash Two"}`,
+    ])
+    decided = decisions(run_command(command, input: withdrawals).stdout)
+    expect decided == ["a=Noor", "b=Oasis"] or (not is_answered and decided == ["a=", "b=Nour"])
+  })
+}
