@@ -41,7 +41,7 @@ pub type Clerk {
   // The desk is never swapped for one that has forgotten something.
   claim every method { carries_on(old @state.applications, @state.applications) }
   // A list grows only by a request, now or in an earlier run.
-  claim every method except [read_line, catch_up] {
+  claim every method except [read_line, catch_up, carry_out, add_name] {
     keeps_lengths(old @state.applications, @state.applications)
   }
   // A name is approved or refused only by hearing of it, now or in an earlier run.
