@@ -36,3 +36,45 @@ README.md advises `same_words` for whole words, but doesn't rule these out, and 
 - Reviewers that hang, fail, leave children behind, print odd bytes or approve only after their time is up. TERM, INT, HUP and KILL during a review.
 - A byte order mark, CR LF, repeated JSON keys, bad UTF-8, and about 150 odd names in several scripts.
 - Size, with an instant reviewer: an 80 MB name (8 s), 5,000 rivals for one name (4 s), and 100,000 registrations under 22,000 rules (9 s). A rush's time grows about with its square: 10,000 applicants with three names each took 12 s, and 30,000 took 100 s. A slow reviewer would hide that.
+
+## 2027-01-09, a second review, of 1121133
+The code hasn't changed, so the bug and the gaps above still stand. This review looked at how input and the reviewer's output are gathered, and at starting up. It found two more bugs. Everything below was seen on the built program.
+
+### Bug 1: requests in one file don't always count as arriving together, and an applicant loses their place for good
+Put these in a file **with no line break after the last,** and give it as standard input to a new desk, with example/rules.json and example/review:
+
+    {"type":"apply","id":"a","names":["Falcon"]}
+    {"type":"withdraw_name","id":"a","name":"Falcon"}
+    {"type":"add_name","id":"a","name":"Noor"}
+
+- **The right answer:** a is awarded "Noor", as happens when the file ends with a line break. NOTES.md says that an added name "is in time if it arrives with the loss of my last other name". It doesn't define "with", but these are neighboring lines of a file that's complete before the worker starts.
+- **What it did:** a was `unsuccessful`, line 3 was rejected with `the application is closed`, and the worker exited with 0.
+- **A long file does it too, with every line break in place.** Take those three lines for each N from 1 to 5,000, with the id "aN" and the names "Old N" and "New N". With an instant reviewer for the new names, 4,997 were awarded. But a2116, a2531 and a4190 were closed in the same way, though they sent just what the others did.
+- **It can also give away an existing company's name.** Let a wait for the review of "Noor", with b approved for it and waiting behind. Send a file with a's `withdraw`, and then a `register` of "Noor". With a last line break, the name is registered, and is `taken` for b. Without one, b is awarded it, and the registration is rejected.
+
+### Bug 2: a reviewer that logs its output through `tee` has its verdicts lost
+This reviewer logs in a usual way for a bash script:
+
+    #!/bin/bash
+    exec > >(tee -a review.log)
+    read -r name
+    read -r id
+    echo approved
+
+Send 100 applications, each for one name, from "Name 1" to "Name 100", under the rules `{}`.
+
+- **The right answer:** all 100 are awarded, with exit 0. README.md says that the reviewer is "any program" that prints `approved` and exits with 0. This one did just that on all of 1,000 runs by another caller, four at a time.
+- **What it did:** in five runs it awarded from 46 to 73 of them. Each run logged about 300 times that "the reviewer printed no verdict", and exited with 3, saying that "the reviewer keeps failing".
+- **How often depends on timing.** With `sleep 2` before the `echo`, 6 verdicts were lost, and retries made up for them. With `>(sleep 0.1; tee -a review.log)`, or a Python filter in place of `tee`, every one was lost, and a single application shows it.
+
+### More gaps that could hurt a user, for the owner to decide
+9. **Reviews go on while a register is being loaded.** With someone waiting for "Company 100000", and an instant reviewer, a file of 100,000 registrations had that name on its last line. The applicant was awarded it, the existing company was rejected, and the worker exited with 0. README.md doesn't advise loading the register before anyone applies.
+10. **After a move to a new desk, an old request isn't safe to send again.** Say a went without "Noor", which was then released. The old desk answers a repeat of a's `apply` with `unsuccessful`, but the new one awards the name. README.md does say that the new desk knows nothing of such ids.
+
+### What else was tried, with nothing wrong
+- Three workers and a list racing to start one new desk, 300 times. There was always just one award.
+- 400 kills during a desk's first start, and 160 kills of a worker or a list that was reopening 100,000 names after a crash. Every desk reopened with nothing lost. After a crash, losing the journal file that's in use is reported as damage.
+- One name awarded and released 20,000 times in one run. The pace and the open files stayed level, and memory reached 9 MB.
+- A reviewer that always fails, with 4,000 applicants waiting, and then a run in which it works. All were awarded. A review that ends in time still counts if the worker's output is blocked past its time limit.
+- A terminal, a non-blocking socket, closed standard input or error, and an ignored SIGCHLD. Extreme `--reviews` and `--timeout`, odd paths, and rules from a pipe.
+- JSON nested a million deep, half a surrogate pair, and Unicode's line separators and direction controls.
