@@ -1,7 +1,7 @@
 # Notes
 
 ## Open questions
-- **May I add a name that a later applicant has already been awarded?** The ticket would add it as a choice like any other. But giving it to me breaks rule 1 or 5, or rule 9 if it has been released, and passing it over breaks rule 3. So for now it's rejected with `"NAME" clashes with an award`, after the ticket's four checks. If it's taken for me anyway, as rule 3 defines that, it's added. The other way is to always add it as `taken`, which needs the owner to widen rule 3.
+None.
 
 ## Rules that must always hold
 1. An award that's still held never clashes with any other held name, under the matching that their desk was started with, even across a crash or a restart. A desk whose files were cut short is beyond this rule, as README.md says.
@@ -16,6 +16,7 @@
 10. The list has exactly the held names.
 11. Adding a name never costs me my place in line, or changes the order or the verdicts of my other names.
 12. Once my request to add a name has been accepted and answered, the name stays on my list, even across a crash.
+13. It's too late for me to add a name that a later applicant was awarded, even if they've released it. If rule 3 makes it taken for me anyway, it's added as taken.
 
 ## Other rules
 - One name, or a whole application, can be withdrawn until it's decided. So an applicant "could still receive" every name of theirs that isn't refused, withdrawn or taken, however far down their list it is. A name that they haven't added yet holds nobody up.
