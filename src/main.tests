@@ -1101,3 +1101,42 @@ test "whatever fails, an added name that was answered stays on its list" with sc
     expect decided == ["a=Noor", "b=Oasis"] or (not is_answered and decided == ["a=", "b=Nour"])
   })
 }
+
+fn expect_notices_with_any_ending(requests: [Str], notices: [Str]) {
+  ran = run_command("{command} --reviews 1", input: requests.join("\n") + each("", "\n", "\r\n"))
+  expect ran.exit_code == 0 and ran.stdout == lines(notices)
+}
+
+test "a name that's added on the last line is in time" with scenarios {
+  with_tool(() => {
+    write_file("rules", `{}`)
+    expect_notices_with_any_ending(
+      [
+        `{"type":"apply","id":"echo approved #1","names":["Falcon"]}`,
+        `{"type":"withdraw_name","id":"echo approved #1","name":"Falcon"}`,
+        `{"type":"add_name","id":"echo approved #1","name":"Noor"}`,
+      ],
+      [
+        `{"type":"waiting","id":"echo approved #1","name":"Noor","obstacles":["review"],"passed_over":[{"name":"Falcon","why":"withdrawn"}]}`,
+        `{"type":"awarded","id":"echo approved #1","name":"Noor","passed_over":[{"name":"Falcon","why":"withdrawn"}]}`,
+      ],
+    )
+  })
+}
+
+test "a name that's registered on the last line is taken" with scenarios {
+  with_tool(() => {
+    write_file("rules", `{}`)
+    expect_notices_with_any_ending(
+      [
+        `{"type":"apply","id":"echo approved #1","names":["Noor","Oasis"]}`,
+        `{"type":"register","id":"L-7","name":"Noor"}`,
+      ],
+      [
+        `{"type":"waiting","id":"echo approved #1","name":"Oasis","obstacles":["review"],"passed_over":[{"name":"Noor","why":"taken"}]}`,
+        `{"type":"registered","id":"L-7","name":"Noor"}`,
+        `{"type":"awarded","id":"echo approved #1","name":"Oasis","passed_over":[{"name":"Noor","why":"taken"}]}`,
+      ],
+    )
+  })
+}
