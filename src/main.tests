@@ -1140,3 +1140,36 @@ test "a name that's registered on the last line is taken" with scenarios {
     )
   })
 }
+
+// With so few ids and names, a request often depends on those around it.
+fn draw_request(edit rng: random.Rng) -> Text {
+  id = "#{rng.below(3)}"
+  name = Name.all[rng.below(Name.all.size)].text
+  match rng.below(8) {
+    0..=2 => apply(id, [copy name])
+    3 => json.encode(Request.withdraw_name(OneName { id, name })) + "\n"
+    4 => add_name(id, name)
+    5 => register("L-{rng.below(3)}", name)
+    6 => release("L-{rng.below(3)}")
+    else => status(id)
+  }
+}
+
+// The notices of a clerk who has read all of the input before deciding anyone.
+fn one_round(input: Str) -> Text {
+  var whole = Clerk(names.Matcher(json.decode<Rules>(rules_file)))
+  for at, line in input.lines() { whole.read_line(at + 1, line) }
+  whole.finish_round().notices.map(notice => json.encode(notice) + "\n").join("")
+}
+
+test "what's waiting in a closed pipe is one round, however it ends and is read" (seed: u64)
+    with scenarios {
+  var rng = random.new(seed)
+  requests = List.filled_by(1 + rng.below(12), _ => draw_request(edit rng)).join("")
+  input = if rng.below(2) == 0 { requests.trim_end() } else { requests[..] }
+  faults = if rng.below(2) == 0 { "short_reads(stdin, 1)" } else { "" }
+  with_tool(() => {
+    ran = simulate(replay: faults, () => run_command(command, input: input))
+    expect ran.exit_code == 0 and ran.stdout.starts_with(one_round(input))
+  })
+}
