@@ -17,6 +17,7 @@ None.
 11. Adding a name never costs me my place in line, or changes the order or the verdicts of my other names.
 12. Once my request to add a name has been accepted and answered, the name stays on my list, even across a crash.
 13. It's too late for me to add a name that a later applicant was awarded, even if they've released it. If rule 3 makes it taken for me anyway, it's added as taken.
+14. Nobody is awarded a name, or found unsuccessful, until every request in a file has been acted on, in order.
 
 ## Other rules
 - One name, or a whole application, can be withdrawn until it's decided. So an applicant "could still receive" every name of theirs that isn't refused, withdrawn or taken, however far down their list it is. A name that they haven't added yet holds nobody up.
@@ -39,6 +40,7 @@ None.
 - A name is withdrawn by its exact text. Withdrawing every name makes the application unsuccessful, and the id of a closed application can't be used again.
 - A notice never reveals another applicant's id or names.
 - Requests and verdicts that arrive together get one notice for each application, with its latest standing. A withdrawal wins over an approval that arrives with it. An added name holds up a later applicant whose approval arrives with it, and is in time if it arrives with the loss of my last other name.
+- A file is saved as one round, so a crash keeps all of its requests or none. A terminal or a socket counts as a pipe.
 - Blank lines are skipped, and rejected lines don't affect the exit code.
 - A review is the more promising, the fewer things must fall through before it's needed: the applicant's own higher choices, and earlier applicants who could receive that name. Ties go by arrival. Spare slots go to long shots, and a running review is stopped only if it can no longer matter or takes too long.
 - A review with no verdict is retried after 1 s, doubling up to 5 minutes. After five failures in one run it goes behind all the others. An answer of over 64 KB is no verdict.

@@ -1,5 +1,6 @@
 // These tests run the real main on a simulated machine, with a reviewer that takes simulated time.
 import random
+import sim
 import tasks
 import server/scenarios {
   CommandResult, HostProcess, becomes_true, main_host, power_loss, read_file, run_command,
@@ -1102,7 +1103,11 @@ test "whatever fails, an added name that was answered stays on its list" with sc
   })
 }
 
+// A simulated pipe otherwise makes every read wait, which a real one does only when it's empty.
+fn let_waiting_input_be_read_at_once() { sim.set_max_delay(0ms) }
+
 fn expect_notices_with_any_ending(requests: [Str], notices: [Str]) {
+  let_waiting_input_be_read_at_once()
   ran = run_command("{command} --reviews 1", input: requests.join("\n") + each("", "\n", "\r\n"))
   expect ran.exit_code == 0 and ran.stdout == lines(notices)
 }
@@ -1167,9 +1172,15 @@ test "what's waiting in a closed pipe is one round, however it ends and is read"
   var rng = random.new(seed)
   requests = List.filled_by(1 + rng.below(12), _ => draw_request(edit rng)).join("")
   input = if rng.below(2) == 0 { requests.trim_end() } else { requests[..] }
-  faults = if rng.below(2) == 0 { "short_reads(stdin, 1)" } else { "" }
+  has_short_reads = rng.below(2) == 0
   with_tool(() => {
-    ran = simulate(replay: faults, () => run_command(command, input: input))
+    let_waiting_input_be_read_at_once()
+    ran = if has_short_reads {
+      simulate(replay: "short_reads(stdin, 1)", () => run_command(command, input: input))
+    } else {
+      run_command(command, input: input)
+    }
+
     expect ran.exit_code == 0 and ran.stdout.starts_with(one_round(input))
   })
 }
