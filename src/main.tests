@@ -1184,3 +1184,53 @@ test "what's waiting in a closed pipe is one round, however it ends and is read"
     expect ran.exit_code == 0 and ran.stdout.starts_with(one_round(input))
   })
 }
+
+test "a spelling is matched straight after another of its group" with scenarios {
+  with_tool(() => {
+    write_file("rules", `{"same_spellings":[[" mohammed "," mohd "]]}`)
+    expect_notices(
+      [
+        `{"type":"apply","id":"echo approved #1","names":["Mohammed Mohammed Trading"]}`,
+        `{"type":"apply","id":"echo approved #2","names":["Mohammed Mohd Trading"]}`,
+        `{"type":"apply","id":"echo approved #3","names":["Mohd-Mohd Trading"]}`,
+        `{"type":"apply","id":"echo approved #4","names":["Mohd Trading"]}`,
+      ],
+      [
+        `{"type":"waiting","id":"echo approved #1","name":"Mohammed Mohammed Trading","obstacles":["review"],"passed_over":[]}`,
+        `{"type":"waiting","id":"echo approved #2","name":"Mohammed Mohd Trading","obstacles":["review","earlier_choice"],"passed_over":[]}`,
+        `{"type":"waiting","id":"echo approved #3","name":"Mohd-Mohd Trading","obstacles":["review","earlier_choice"],"passed_over":[]}`,
+        `{"type":"waiting","id":"echo approved #4","name":"Mohd Trading","obstacles":["review"],"passed_over":[]}`,
+        `{"type":"awarded","id":"echo approved #1","name":"Mohammed Mohammed Trading","passed_over":[]}`,
+        `{"type":"unsuccessful","id":"echo approved #2","passed_over":[{"name":"Mohammed Mohd Trading","why":"taken"}]}`,
+        `{"type":"unsuccessful","id":"echo approved #3","passed_over":[{"name":"Mohd-Mohd Trading","why":"taken"}]}`,
+        `{"type":"awarded","id":"echo approved #4","name":"Mohd Trading","passed_over":[]}`,
+      ],
+    )
+  })
+}
+
+test "spellings that stand for a gap are left out, however many come in a row" with scenarios {
+  with_tool(() => {
+    write_file("rules", `{"same_spellings":[[" "," co "," ltd "]]}`)
+    expect_notices(
+      [
+        `{"type":"apply","id":"echo approved #1","names":["Noor"]}`,
+        `{"type":"apply","id":"echo approved #2","names":["Noor Co. Ltd."]}`,
+        `{"type":"apply","id":"echo approved #3","names":["Co Ltd Co Noor"]}`,
+        `{"type":"apply","id":"echo approved #4","names":["Noor Coltd"]}`,
+        `{"type":"apply","id":"echo approved #5","names":["Co. Ltd."]}`,
+      ],
+      [
+        `{"type":"rejected","line":5,"id":"echo approved #5","reason":"\"Co. Ltd.\" has no words that count"}`,
+        `{"type":"waiting","id":"echo approved #1","name":"Noor","obstacles":["review"],"passed_over":[]}`,
+        `{"type":"waiting","id":"echo approved #2","name":"Noor Co. Ltd.","obstacles":["review","earlier_choice"],"passed_over":[]}`,
+        `{"type":"waiting","id":"echo approved #3","name":"Co Ltd Co Noor","obstacles":["review","earlier_choice"],"passed_over":[]}`,
+        `{"type":"waiting","id":"echo approved #4","name":"Noor Coltd","obstacles":["review"],"passed_over":[]}`,
+        `{"type":"awarded","id":"echo approved #1","name":"Noor","passed_over":[]}`,
+        `{"type":"unsuccessful","id":"echo approved #2","passed_over":[{"name":"Noor Co. Ltd.","why":"taken"}]}`,
+        `{"type":"unsuccessful","id":"echo approved #3","passed_over":[{"name":"Co Ltd Co Noor","why":"taken"}]}`,
+        `{"type":"awarded","id":"echo approved #4","name":"Noor Coltd","passed_over":[]}`,
+      ],
+    )
+  })
+}
