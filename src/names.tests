@@ -244,6 +244,45 @@ test "whatever the rules say, only the punctuation that they list changes a key"
   }
 }
 
+// Each row has ways to write the same words, and no two rows share a word.
+const ways_to_write: List<List<Text>> = [
+  ["mohammed", "mohd", "md"],
+  ["al", "el"],
+  ["fz", "free zone"],
+  ["", "co", "ltd", "l l c"],
+]
+
+// The rules that give each row as a group of spellings with a gap on both sides.
+fn draw_whole_word_rules(edit rng: Rng) -> Rules {
+  var groups = ways_to_write.map(row => row.map(words => " {words} "))
+  rng.shuffle(edit groups)
+  Rules { same_spellings: groups }
+}
+
+// Returns a name, in which one row often comes several times running, and the key that it should
+// have.
+fn draw_whole_word_name(edit rng: Rng) -> (Text, Text?) {
+  var typed = List<Text>(), meant = List<Text>()
+  for _ in 0..=rng.below(3) {
+    row = ways_to_write[rng.below(ways_to_write.size)]
+    for _ in 0..=rng.below(4) {
+      typed.push(row[rng.below(row.size)])
+      meant.push(row[0])
+    }
+  }
+
+  name = typed.join(" ").words().map(word => word + draw_gap(edit rng)).join("")
+  meant.retain(words => not words.is_empty())
+  (name, if meant.is_empty() { none } else { meant.join(" ") })
+}
+
+test "on a new desk, a spelling between gaps is matched whatever comes beside it" (seed: u64) {
+  var rng = random.new(seed)
+  matcher = Matcher(draw_whole_word_rules(edit rng))
+  (name, key) = draw_whole_word_name(edit rng)
+  expect (name, matcher.key(name)) == (name, key)
+}
+
 test "two groups of words may share their first" {
   expect clash(Rules { same_words: [["co", "company"], ["co", "corp"]] }, "Company", "Corp")
 }
