@@ -65,9 +65,40 @@ fn digest_of_drawn_desks(edition: Edition) -> Text {
   short_hex(hash)
 }
 
-table digests(edition: Edition) -> (Str, Str) {
-  :first  => ("c283dd6a6cec0084", "e50b1489fa11acdb")
-  :second => ("58f1a9047c6287d3", "bec361b5697032c6")
+fn draw_among_gaps(edit rng: Rng, most_words: Int) -> Text {
+  gaps = [" ", " ", " ", "", "-", "&"]
+  var text: Text = gaps[rng.below(gaps.size)]
+  for _ in 0..=rng.below(most_words) {
+    text.add(["a", "b", "c"][rng.below(3)] + gaps[rng.below(gaps.size)])
+  }
+
+  text
+}
+
+// Covers spellings that begin or end with a gap, and punctuation that only some groups list.
+fn digest_of_drawn_gaps(edition: Edition) -> Text {
+  var hash = Sha256(), rng = random.new(1)
+  for _ in 0..2000 {
+    groups = List.filled_by(1 + rng.below(3), _ => {
+      List.filled_by(2 + rng.below(2), _ => draw_among_gaps(edit rng, most_words: 2))
+    })
+
+    matcher = Matcher(Rules { same_spellings: groups }, edition) catch _ {
+      hash.add("refused\n")
+      continue
+    }
+
+    for _ in 0..10 {
+      hash.add("{matcher.key(draw_among_gaps(edit rng, most_words: 6)) else ""}\n")
+    }
+  }
+
+  short_hex(hash)
+}
+
+table digests(edition: Edition) -> (Str, Str, Str) {
+  :first  => ("c283dd6a6cec0084", "e50b1489fa11acdb", "4b1b38902c55c76b")
+  :second => ("58f1a9047c6287d3", "bec361b5697032c6", "377aa04b393626a7")
 }
 
 test "no character is matched differently than it was" {
@@ -79,4 +110,9 @@ test "no character is matched differently than it was" {
 test "no rule or name is matched or accepted differently than it was" {
   edition = each(Edition.all)
   expect digest_of_drawn_desks(edition) == digests(edition).1
+}
+
+test "no gap is matched differently than it was" {
+  edition = each(Edition.all)
+  expect digest_of_drawn_gaps(edition) == digests(edition).2
 }

@@ -360,6 +360,25 @@ test "an old desk opens again and again, and matches and accepts names as it did
   })
 }
 
+test "an older desk keeps its awards, and goes on matching gaps as it did" with scenarios {
+  with_tool(() => {
+    rules = `{"same_spellings":[["abdul","abd-al"],[" al "," el "]]}`
+    write_file("rules", rules)
+    save_records([
+      `{"setup":{"rules":` + rules + `,"edition":"` + each("first", "second") + `"}}`,
+      `{"changes":{"events":[{"request":{"type":"apply","id":"a","names":["El Noor"]}},{"request":{"type":"apply","id":"b","names":["El-Noor"]}},`
+        + "{a_is_approved},{b_is_approved}"
+        + `],"decisions":[{"position":0,"outcome":{"awarded":0}},{"position":1,"outcome":{"awarded":0}}]}}`,
+      `"all_sent"`,
+    ])
+
+    ran = apply_in_turn([["Al Noor", "Al Al Dune"], ["El Al Dune", "Al El Dune"]])
+    expect ran.exit_code == 0 and decisions(ran.stdout) == ["#1=Al Al Dune", "#2=Al El Dune"]
+    expect run_command(list_command).stdout
+      .starts_with(register("a", "El Noor") + register("b", "El-Noor"))
+  })
+}
+
 test "rules that would keep a group's spellings apart start no desk" with scenarios {
   with_tool(() => {
     write_file("rules", shadowed_spellings)
