@@ -294,7 +294,7 @@ fn save_records(records: [Text]) {
 // saved format.
 fn save_round(events: [Str], decisions: [Str]) {
   save_records([
-    each(`{"rules":` + rules_file + "}", setup_record(newest_edition.name)),
+    each(`{"rules":` + rules_file + "}", setup_record("second"), setup_record(newest_edition.name)),
     `{"changes":{"events":[` + events.join(",") + `],"decisions":[` + decisions.join(",") + "]}}",
   ])
 }
@@ -411,7 +411,7 @@ test "a new desk's first record says which matching it was started with" with sc
     write_file("rules", `{}`)
     expect run_command(command).exit_code == 0
     expect saved_records()[0]
-      == `{"setup":{"rules":{"same_spellings":[],"same_words":[],"ignored_words":[],"compare":"words_in_order"},"edition":"second"}}`
+      == `{"setup":{"rules":{"same_spellings":[],"same_words":[],"ignored_words":[],"compare":"words_in_order"},"edition":"third"}}`
   })
 }
 

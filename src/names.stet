@@ -20,8 +20,9 @@ pub Rules is Json
 pub type Edition =
   | first
   | second  // Adds look-alikes, and refuses mixed alphabets and spellings that are kept apart.
+  | third   // A gap serves the spellings on both sides of it.
 
-pub const newest_edition = Edition.second
+pub const newest_edition = Edition.third
 
 // A rule that can't be followed as it's written. Each case holds the entry that's at fault.
 pub type BadRule = in_two_groups(Text) | not_one_word(Text) | empty(Text) | kept_apart(Text)
@@ -94,6 +95,7 @@ pub fn Matcher.mixes_alphabets(self, name: Str) -> Bool {
 
 fn Matcher.add_spellings(edit self, group: [Text]) {
   var replacement = Replacement { standard: @respell(group.first() else return) }
+  if @edition is not :first | :second { replacement.gap = ' ' }
   for at, entry in group {
     spelling = @respell(entry)
     if not spelling.is_empty() {
@@ -253,7 +255,11 @@ fn is_in_word(char: Char) -> Bool {
 
 // Replaces runs of letters or of words with a standard one. It goes from left to right, and takes
 // the longest run that matches.
-type Replacement<T: Equal + Copy + Owned> { standard: List<T>, longest_first: List<List<T>> = [] }
+type Replacement<T: Equal + Copy + Owned> {
+  standard: List<T>,
+  longest_first: List<List<T>> = [],
+  gap: T? = none,  // One of these can both end a run and begin the next.
+}
 
 fn Replacement.add(edit self, take run: List<T>) {
   require not run.is_empty()
@@ -264,9 +270,17 @@ fn Replacement.add(edit self, take run: List<T>) {
 fn Replacement.apply(self, items: [T]) -> List<T> {
   var replaced = List<T>(), at = 0
   while at < items.size {
-    if @longest_first.first_where(run => items[at..].first_items(run.size) == run) is some(found) {
+    if @longest_at_start(items[at..]) is some(size) {
       replaced.extend(@standard)
-      at += found.size
+      at += size
+
+      // A run that's only the gap has nothing left to match.
+      while items[at - 1] == @gap
+          and @longest_at_start(items[at - 1..]) is some(next)
+          and next > 1 {
+        replaced.extend(@standard)
+        at += next - 1
+      }
     } else {
       replaced.push(items[at])
       at += 1
@@ -274,4 +288,9 @@ fn Replacement.apply(self, items: [T]) -> List<T> {
   }
 
   replaced
+}
+
+// The size of the longest run that the items begin with.
+fn Replacement.longest_at_start(self, items: [T]) -> Size? {
+  @longest_first.first_where(run => items.first_items(run.size) == run)?.size
 }

@@ -50,6 +50,21 @@ test "a space in a spelling matches either end of a name" {
   expect clash(rules, "El Noor", each(" El Noor", "Al Noor"))
 }
 
+test "spellings that share a gap are still matched from left to right, longest first" {
+  matcher = Matcher(Rules { same_spellings: [[" x ", " a ", " b ", " b c ", " c d e "]] })
+  expect matcher.key("a b c d e") == "x x d e"
+}
+
+test "spellings share a gap even if their group leaves it out" {
+  matcher = Matcher(Rules { same_spellings: [["", " ", " co "]] })
+  expect matcher.key("Noor Co Co Star") == "noorstar"
+}
+
+test "an older desk still misses a spelling straight after another of its group" {
+  rules = Rules { same_spellings: [[" mohammed ", " mohd "]] }
+  expect Matcher(rules, each(Edition.first, :second)).key("Mohd Mohd") == "mohammed mohd"
+}
+
 test "groups of spellings that overlap work together, in either order" {
   var groups: List<List<Text>> = [["ks", "x"], ["k", "q"], ["c", "K"]]
   if each(false, true) { groups.reverse() }

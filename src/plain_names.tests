@@ -39,7 +39,7 @@ fn as_read(text: Str, edition: Edition) -> Text {
   for char in unseen { left = left.replace(char, "") }
   match edition {
     :first => left.replace("™", "tm")
-    :second => left.replace("ø", "o").replace("ی", "ي")
+    :second | :third => left.replace("ø", "o").replace("ی", "ي")
   }
 }
 
@@ -62,6 +62,23 @@ fn replace_longest(text: Str, spellings: [Text], standard: Str) -> Text {
   }
 }
 
+// The same, where a gap that one spelling has ended on is still there for the next to begin with.
+// Such a gap is at the start of the text, and isn't written out again.
+fn replace_sharing_gaps(text: Str, spellings: [Text], standard: Str, starts_used: Bool) -> Text {
+  first = text.char_list().first() else return ""
+  found = spellings.filter(spelling => {
+    spelling != "" and text.starts_with(spelling) and not (starts_used and spelling == " ")
+  })
+
+  if found.max_by(spelling => spelling.size) is some(longest) {
+    rest = text.trim_prefix(longest.trim_suffix(" "))
+    standard + replace_sharing_gaps(rest, spellings, standard, longest.ends_with(" "))
+  } else {
+    kept: Text = if starts_used { "" } else { "{first}" }
+    kept + replace_sharing_gaps(text.trim_prefix("{first}"), spellings, standard, false)
+  }
+}
+
 fn with_plain_gaps(text: Str, rules: Rules) -> Text {
   entries = rules.same_spellings.flat_map(group => group)
   var spaced: Text = text
@@ -74,37 +91,44 @@ fn with_plain_gaps(text: Str, rules: Rules) -> Text {
 }
 
 // The text as the first `count` groups of `same_spellings` leave it.
-fn respelled(text: Str, rules: Rules, count: Int) -> Text {
+fn respelled(text: Str, rules: Rules, edition: Edition, count: Int) -> Text {
   if count == 0 { return with_plain_gaps(text, rules) }
-  spellings = rules.same_spellings[count - 1].map(entry => respelled(entry, rules, count - 1))
-  before = respelled(text, rules, count - 1)
-  with_plain_gaps(replace_longest(before, spellings, spellings.first() else ""), rules)
+  spellings =
+    rules.same_spellings[count - 1].map(entry => respelled(entry, rules, edition, count - 1))
+  before = respelled(text, rules, edition, count - 1)
+  standard = spellings.first() else ""
+  after = match edition {
+    :first | :second => replace_longest(before, spellings, standard)
+    :third => replace_sharing_gaps(before, spellings, standard, starts_used: false)
+  }
+
+  with_plain_gaps(after, rules)
 }
 
-fn spelled_words(text: Str, rules: Rules) -> List<Text> {
-  var spaced = respelled(" {text} ", rules, rules.same_spellings.size)
+fn spelled_words(text: Str, rules: Rules, edition: Edition) -> List<Text> {
+  var spaced = respelled(" {text} ", rules, edition, rules.same_spellings.size)
   for mark in punctuation { spaced = spaced.replace(mark, " ") }
   spaced.words().map(word => copy word)
 }
 
 // The first word of each group of `same_words` that has this one.
-fn standards(word: Str, rules: Rules) -> List<Text> {
+fn standards(word: Str, rules: Rules, edition: Edition) -> List<Text> {
   rules.same_words
-    .map(group => group.flat_map(entry => spelled_words(entry, rules)))
+    .map(group => group.flat_map(entry => spelled_words(entry, rules, edition)))
     .filter(words => words.has(word))
     .map(words => words[0])
 }
 
-fn standard_words(text: Str, rules: Rules) -> List<Text> {
-  spelled_words(text, rules).map(word => standards(word, rules).first() else word)
+fn standard_words(text: Str, rules: Rules, edition: Edition) -> List<Text> {
+  spelled_words(text, rules, edition).map(word => standards(word, rules, edition).first() else word)
 }
 
 pub fn key(name: Str, written: Rules, edition: Edition) -> Text? {
   rules = rules_as_read(written, edition)
 
   // With each word in brackets, only whole words can match.
-  phrases = rules.ignored_words.map(entry => bracketed(entry, rules))
-  kept = replace_longest(bracketed(as_read(name, edition), rules), phrases, "")
+  phrases = rules.ignored_words.map(entry => bracketed(entry, rules, edition))
+  kept = replace_longest(bracketed(as_read(name, edition), rules, edition), phrases, "")
   words = kept.replace("<", "").replace(">", " ").words().map(word => copy word)
   if words.is_empty() { return none }
   match rules.compare {
@@ -114,28 +138,28 @@ pub fn key(name: Str, written: Rules, edition: Edition) -> Text? {
   }
 }
 
-fn bracketed(text: Str, rules: Rules) -> Text {
-  standard_words(text, rules).map(word => "<{word}>").join("")
+fn bracketed(text: Str, rules: Rules, edition: Edition) -> Text {
+  standard_words(text, rules, edition).map(word => "<{word}>").join("")
 }
 
 pub fn can_follow(rules: Rules, edition: Edition) -> Bool {
-  has_usable_entries(rules_as_read(rules, edition))
+  has_usable_entries(rules_as_read(rules, edition), edition)
     and (edition is :first or rules.same_spellings.all(group => {
       Set.of(group.map(spelling => key(spelling, rules, edition))).size <= 1
     }))
 }
 
-fn has_usable_entries(rules: Rules) -> Bool {
+fn has_usable_entries(rules: Rules, edition: Edition) -> Bool {
   for at, group in rules.same_spellings {
     for place, entry in group {
-      if place > 0 and respelled(entry, rules, at) == "" { return false }
+      if place > 0 and respelled(entry, rules, edition, at) == "" { return false }
     }
   }
 
   for entry in rules.same_words.flat_map(group => group) {
-    [word] = spelled_words(entry, rules) else return false
-    if Set.of(standards(word, rules)).size > 1 { return false }
+    [word] = spelled_words(entry, rules, edition) else return false
+    if Set.of(standards(word, rules, edition)).size > 1 { return false }
   }
 
-  rules.ignored_words.all(entry => not spelled_words(entry, rules).is_empty())
+  rules.ignored_words.all(entry => not spelled_words(entry, rules, edition).is_empty())
 }
