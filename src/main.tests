@@ -1253,3 +1253,33 @@ test "spellings that stand for a gap are left out, however many come in a row" w
     )
   })
 }
+
+test "punctuation that only an earlier group lists is a gap" with scenarios {
+  with_tool(() => {
+    write_file("rules", `{"same_spellings":[["abdul","abd-al"],[" al "," el "]]}`)
+    expect_notices(
+      [
+        `{"type":"apply","id":"echo approved #1","names":["El Noor"]}`,
+        `{"type":"apply","id":"echo approved #2","names":["El-Noor"]}`,
+        `{"type":"apply","id":"echo approved #3","names":["Al-Noor"]}`,
+        `{"type":"apply","id":"echo approved #4","names":["Abdul Rahman"]}`,
+        `{"type":"apply","id":"echo approved #5","names":["Abd-al-Rahman"]}`,
+        `{"type":"apply","id":"echo approved #6","names":["Abd al Rahman"]}`,
+      ],
+      [
+        `{"type":"waiting","id":"echo approved #1","name":"El Noor","obstacles":["review"],"passed_over":[]}`,
+        `{"type":"waiting","id":"echo approved #2","name":"El-Noor","obstacles":["review","earlier_choice"],"passed_over":[]}`,
+        `{"type":"waiting","id":"echo approved #3","name":"Al-Noor","obstacles":["review","earlier_choice"],"passed_over":[]}`,
+        `{"type":"waiting","id":"echo approved #4","name":"Abdul Rahman","obstacles":["review"],"passed_over":[]}`,
+        `{"type":"waiting","id":"echo approved #5","name":"Abd-al-Rahman","obstacles":["review","earlier_choice"],"passed_over":[]}`,
+        `{"type":"waiting","id":"echo approved #6","name":"Abd al Rahman","obstacles":["review"],"passed_over":[]}`,
+        `{"type":"awarded","id":"echo approved #1","name":"El Noor","passed_over":[]}`,
+        `{"type":"unsuccessful","id":"echo approved #2","passed_over":[{"name":"El-Noor","why":"taken"}]}`,
+        `{"type":"unsuccessful","id":"echo approved #3","passed_over":[{"name":"Al-Noor","why":"taken"}]}`,
+        `{"type":"awarded","id":"echo approved #4","name":"Abdul Rahman","passed_over":[]}`,
+        `{"type":"unsuccessful","id":"echo approved #5","passed_over":[{"name":"Abd-al-Rahman","why":"taken"}]}`,
+        `{"type":"awarded","id":"echo approved #6","name":"Abd al Rahman","passed_over":[]}`,
+      ],
+    )
+  })
+}
