@@ -298,6 +298,31 @@ test "on a new desk, a spelling between gaps is matched whatever comes beside it
   expect (name, matcher.key(name)) == (name, key)
 }
 
+test "on a new desk, earlier groups that match nothing in a name don't change its key" (seed: u64) {
+  var rng = random.new(seed), rules = draw_whole_word_rules(edit rng)
+  for _ in 0..=rng.below(3) {
+    rules.same_spellings.insert(0, ["qq", "q{draw_gap(edit rng)}q"])  // No drawn name has a q.
+  }
+
+  (name, key) = draw_whole_word_name(edit rng)
+  expect (rules, name, Matcher(rules).key(name)) == (rules, name, key)
+}
+
+test "under any rules, punctuation that only earlier groups list is a gap like any other" (
+  seed: u64,
+) {
+  var rng = random.new(seed)
+  for _ in 0..20 {
+    rules = draw_rules(edit rng)
+    matcher = Matcher(rules) catch _ { continue }
+    earlier: List<List<Text>> = [["qq", "q,q"], ["qqq", "q/q"]]
+    with_earlier = Matcher(Rules { ..rules, same_spellings: earlier + rules.same_spellings })
+    name = draw_name(edit rng, rules)
+    retyped = name.replace(" ", [",", ", ", " / ", "/,"][rng.below(4)])
+    expect (rules, retyped, with_earlier.key(retyped)) == (rules, retyped, matcher.key(name))
+  }
+}
+
 test "two groups of words may share their first" {
   expect clash(Rules { same_words: [["co", "company"], ["co", "corp"]] }, "Company", "Corp")
 }
