@@ -18,6 +18,7 @@ None.
 12. Once my request to add a name has been accepted and answered, the name stays on my list, even across a crash.
 13. It's too late for me to add a name that a later applicant was awarded, even if they've released it. If rule 3 makes it taken for me anyway, it's added as taken.
 14. Nobody is awarded a name, or found unsuccessful, until every request in a file has been acted on, in order.
+15. On a new desk, a space in a spelling matches a gap even if another spelling has just ended on it, or it's typed with punctuation that only earlier groups list.
 
 ## Other rules
 - One name, or a whole application, can be withdrawn until it's decided. So an applicant "could still receive" every name of theirs that isn't refused, withdrawn or taken, however far down their list it is. A name that they haven't added yet holds nobody up.
@@ -52,5 +53,6 @@ None.
 - One worker or list at a time can open a desk. A new worker tells everyone who is waiting where they stand.
 - A list opens the desk as a worker does, so it needs to be able to write there, and recovers from a crash in the same way. It exits with 2 on a desk that was never started, and with 1 on one that a worker couldn't open or that lacks its rules or one of its two files.
 - Punctuation that's listed in a spelling is literal, so `["abdul", "abd-al"]` doesn't cover "Abd al".
+- Only spellings of one group share a gap, and a later group sees just what that one has left. So `["", " al "]` joins the words on both sides of "al" for the groups after it, where `[" ", " al "]` keeps the gap. A spelling that's nothing but a gap doesn't match one that another has just ended on.
 - Groups of `same_words` may share their first word.
 - Rules are refused if a word is in two groups of `same_words` that begin with different words, if an entry there isn't one word, or if an entry has nothing to match. These reasons come before README.md's check of spellings as whole names, which takes in all of the rules, `same_words` and `ignored_words` too.

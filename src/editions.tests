@@ -99,7 +99,7 @@ fn digest_of_drawn_gaps(edition: Edition) -> Text {
 table digests(edition: Edition) -> (Str, Str, Str) {
   :first  => ("c283dd6a6cec0084", "e50b1489fa11acdb", "4b1b38902c55c76b")
   :second => ("58f1a9047c6287d3", "bec361b5697032c6", "377aa04b393626a7")
-  :third  => ("58f1a9047c6287d3", "bec361b5697032c6", "29e5c44d595e025f")
+  :third  => ("58f1a9047c6287d3", "952592ec5c08a946", "b705530017fa9737")
 }
 
 test "no character is matched differently than it was" {

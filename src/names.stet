@@ -20,7 +20,7 @@ pub Rules is Json
 pub type Edition =
   | first
   | second  // Adds look-alikes, and refuses mixed alphabets and spellings that are kept apart.
-  | third   // A gap serves the spellings on both sides of it.
+  | third   // Spellings share a gap, and listed punctuation is a gap again after its last group.
 
 pub const newest_edition = Edition.third
 
@@ -41,7 +41,7 @@ pub fn BadRule.message(self) -> Text {
 // have been through the steps before it, so that an entry covers all of its spellings.
 pub type Matcher {
   edition: Edition,
-  listed: Set<Char>,  // The characters in `same_spellings`, which include any punctuation it needs.
+  last_listed: Map<Char, Size> = Map(),  // The last group of `same_spellings` with each character.
   spellings: List<Replacement<Char>> = [],
   words: Map<Text, Text> = Map(),
   ignored: Replacement<Text> = Replacement { standard: [] },
@@ -56,11 +56,9 @@ pub fn Matcher.new(rules: Rules, edition: Edition = newest_edition) -> Matcher {
     }
   }
 
-  spellings = rules.same_spellings.flat_map(group => group)
-  var matcher = Matcher {
-    edition,
-    listed: Set.of(spellings.flat_map(spelling => fold(spelling, edition))),
-    comparison: rules.compare,
+  var matcher = Matcher { edition, comparison: rules.compare }
+  for at, group in rules.same_spellings {
+    for char in group.flat_map(entry => fold(entry, edition)) { matcher.last_listed[char] = at }
   }
 
   for group in rules.same_spellings { matcher.add_spellings(group) }
@@ -94,7 +92,8 @@ pub fn Matcher.mixes_alphabets(self, name: Str) -> Bool {
 }
 
 fn Matcher.add_spellings(edit self, group: [Text]) {
-  var replacement = Replacement { standard: @respell(group.first() else return) }
+  // An empty group is kept too, since `last_listed` counts it.
+  var replacement = Replacement { standard: @respell(group.first() else "") }
   if @edition is not :first | :second { replacement.gap = ' ' }
   for at, entry in group {
     spelling = @respell(entry)
@@ -156,16 +155,19 @@ fn Matcher.spelled_words(self, text: Str) -> List<Text> {
 }
 
 fn Matcher.respell(self, text: Str) -> List<Char> {
-  var chars = @with_plain_gaps(fold(text, @edition))
-  for group in @spellings { chars = @with_plain_gaps(group.apply(chars)) }
+  var chars = @with_plain_gaps(fold(text, @edition), next_group: 0)
+  for at, group in @spellings {
+    chars = @with_plain_gaps(group.apply(chars), next_group: at + 1)
+  }
+
   chars
 }
 
 // Makes each gap between words one space, so that a space in a spelling matches however it's typed.
-fn Matcher.with_plain_gaps(self, chars: [Char]) -> List<Char> {
+fn Matcher.with_plain_gaps(self, chars: [Char], next_group: Int) -> List<Char> {
   var plain = List<Char>()
   for char in chars {
-    if is_in_word(char) or (char != ' ' and @listed.has(char)) {
+    if is_in_word(char) or (char != ' ' and @is_literal(char, next_group)) {
       plain.push(char)
     } else if plain.last() != ' ' {
       plain.push(' ')
@@ -173,6 +175,11 @@ fn Matcher.with_plain_gaps(self, chars: [Char]) -> List<Char> {
   }
 
   plain
+}
+
+// Whether this group sees the punctuation as it's written, and not as a gap.
+fn Matcher.is_literal(self, punctuation: Char, group: Int) -> Bool {
+  @last_listed.get(punctuation) is some(last) and (group <= last or @edition is :first | :second)
 }
 
 // Removes the differences that never count: case, accents, invisible characters, presentation

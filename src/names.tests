@@ -102,6 +102,21 @@ test "listed punctuation is literal, and a spelling doesn't reach across a gap" 
   expect not clash(rules, "Dream Maker", "Dreammaker")
 }
 
+test "listed punctuation stays literal up to and including the last group that lists it" {
+  rules = Rules {
+    same_spellings: [
+      ["abdul", "abd-al"],
+      [],
+      [" al ", " el "],
+      ["xray", "x-ray"],
+      [" co ", " ltd "],
+    ],
+  }
+
+  expect not clash(rules, "Al Noor", "El-Noor")
+  expect clash(rules, "Xray Co", "X-ray-Ltd")
+}
+
 test "a rule that can't be followed is refused" {
   expect Matcher(Rules { same_words: [["a", "b"], ["b", "c"]] }) fails :in_two_groups("b")
   expect Matcher(Rules { same_words: [["fz", "free zone"]] }) fails :not_one_word("free zone")

@@ -79,8 +79,14 @@ fn replace_sharing_gaps(text: Str, spellings: [Text], standard: Str, starts_used
   }
 }
 
-fn with_plain_gaps(text: Str, rules: Rules) -> Text {
-  entries = rules.same_spellings.flat_map(group => group)
+// The text as it's seen once `count` groups of `same_spellings` have had their turn.
+fn with_plain_gaps(text: Str, rules: Rules, edition: Edition, count: Int) -> Text {
+  listing = match edition {
+    :first | :second => rules.same_spellings[..]
+    :third => rules.same_spellings[count..]
+  }
+
+  entries = listing.flat_map(group => group)
   var spaced: Text = text
   for mark in punctuation {
     if not entries.any(entry => entry.contains(mark)) { spaced = spaced.replace(mark, " ") }
@@ -92,7 +98,7 @@ fn with_plain_gaps(text: Str, rules: Rules) -> Text {
 
 // The text as the first `count` groups of `same_spellings` leave it.
 fn respelled(text: Str, rules: Rules, edition: Edition, count: Int) -> Text {
-  if count == 0 { return with_plain_gaps(text, rules) }
+  if count == 0 { return with_plain_gaps(text, rules, edition, count) }
   spellings =
     rules.same_spellings[count - 1].map(entry => respelled(entry, rules, edition, count - 1))
   before = respelled(text, rules, edition, count - 1)
@@ -102,7 +108,7 @@ fn respelled(text: Str, rules: Rules, edition: Edition, count: Int) -> Text {
     :third => replace_sharing_gaps(before, spellings, standard, starts_used: false)
   }
 
-  with_plain_gaps(after, rules)
+  with_plain_gaps(after, rules, edition, count)
 }
 
 fn spelled_words(text: Str, rules: Rules, edition: Edition) -> List<Text> {
