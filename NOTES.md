@@ -19,6 +19,7 @@ None.
 13. It's too late for me to add a name that a later applicant was awarded, even if they've released it. If rule 3 makes it taken for me anyway, it's added as taken.
 14. Nobody is awarded a name, or found unsuccessful, until every request in a file has been acted on, in order.
 15. On a new desk, a space in a spelling matches a gap even if another spelling has just ended on it, or it's typed with punctuation that only earlier groups list.
+16. A verdict that's printed within 2 seconds of the reviewer's exit, and within the time limit, is never lost.
 
 ## Other rules
 - One name, or a whole application, can be withdrawn until it's decided. So an applicant "could still receive" every name of theirs that isn't refused, withdrawn or taken, however far down their list it is. A name that they haven't added yet holds nobody up.
@@ -45,6 +46,7 @@ None.
 - Blank lines are skipped, and rejected lines don't affect the exit code.
 - A review is the more promising, the fewer things must fall through before it's needed: the applicant's own higher choices, and earlier applicants who could receive that name. Ties go by arrival. Spare slots go to long shots, and a running review is stopped only if it can no longer matter or takes too long.
 - A review with no verdict is retried after 1 s, doubling up to 5 minutes. After five failures in one run it goes behind all the others. An answer of over 64 KB is no verdict.
+- A review keeps its slot while what its reviewer started finishes, and its verdict counts only once that has ended. What's left after the 2 seconds, or at the time limit, is killed without warning. A process that the reviewer didn't start, but that holds its output open, is waited for 2 seconds more.
 - A reviewer that starts and then runs out of room itself has simply failed. Five such failures can end a run with 3, and a lower `--reviews` avoids them.
 - A refusal's reason is all that follows `refused:`, even on later lines.
 - A reviewer that's missing or can't be run stops the worker when the first review is due.

@@ -5,6 +5,7 @@ import children
 import exec
 import system
 import tasks
+import unix
 import ./clerk { Verdict }
 import ./desk { Application, Desk }
 import ./outlook { ChoiceId }
@@ -19,10 +20,17 @@ const patience = 5
 
 const first_retry_delay = 1s
 const longest_retry_delay = 5m
-const grace = 2s  // Between SIGTERM and SIGKILL.
+const grace = 2s           // Between SIGTERM and SIGKILL.
+const time_to_finish = 2s  // For whatever a reviewer has started, once it has exited itself.
 const max_answer_bytes = 64 << 10
 
-data Attempt { applicant: Text, answer: List<u8> = [], is_stopped: Bool = false }
+data Attempt {
+  applicant: Text,
+  deadline: MonotonicTime?,  // It's none once the review is being ended.
+  answer: List<u8> = [],
+  is_stopped: Bool = false,
+}
+
 data Setback { failures: Int, retry_at: MonotonicTime }
 
 pub type Reviews {
@@ -57,9 +65,16 @@ pub fn Reviews.fill_slots(edit self, state: Desk) {
   while @has_free_slot() and @next_due() is some(id) { @start(id, state) }
 }
 
-// Waits until a reviewer does something, or a retry can start. Canceling it loses nothing.
+// Waits until a reviewer does something or runs out of time, or a retry can start. Canceling it
+// loses nothing.
 pub fn Reviews.wait(edit self) {
-  tasks.limit_waits(@time_to_next_retry(), () => @commands.wait())
+  now = Clock.monotonic()
+  for id in @running.keys() {
+    if @running[id].deadline is some(deadline) and deadline <= now { @time_out(id) }
+  }
+
+  deadlines = @running.filter_map((_, attempt) => attempt.deadline)
+  tasks.limit_waits(time_to_first(deadlines + @retry_times()), () => @commands.wait())
 }
 
 // Returns what came of the reviews that have ended. Call `want` again if there are any.
@@ -111,10 +126,12 @@ fn Reviews.next_due(self) -> ChoiceId? {
   none
 }
 
-fn Reviews.time_to_next_retry(self) -> Duration {
-  if not @has_free_slot() { return forever }
-  times =
-    @setbacks.filter_map((id, setback) => if @running.has(id) { none } else { setback.retry_at })
+fn Reviews.retry_times(self) -> List<MonotonicTime> {
+  if not @has_free_slot() { return [] }
+  @setbacks.filter_map((id, setback) => if @running.has(id) { none } else { setback.retry_at })
+}
+
+fn time_to_first(times: [MonotonicTime]) -> Duration {
   max((times.min() else return forever) - Clock.monotonic(), 0s)
 }
 
@@ -128,7 +145,7 @@ fn Reviews.start(edit self, id: ChoiceId, state: Desk) {
     input: :pipe,
     output: :pipe,
     error: :inherit,
-    group: :tree(0s),                // Stopping a script also stops whatever it started.
+    group: :tree(time_to_finish),    // Stopping a script also stops whatever it started.
     input_permit: exec.any_input(),  // The reviewer reads a name as data.
   }
 
@@ -145,7 +162,9 @@ fn Reviews.start(edit self, id: ChoiceId, state: Desk) {
     :failed(cause) => if not cause.is_transient() { fail CannotRun { reason: "{cause}" } }
   }
 
-  if not @commands.add(id, started, @options.time_limit, exec.StopOptions { grace }) {
+  // `time_out` keeps the time limit. A process that the reviewer didn't start, such as a shared ssh
+  // connection, may hold its output open for good.
+  if not @commands.add(id, started, stop: exec.StopOptions { grace, read_after: time_to_finish }) {
     panic("a review is never started while it's running")
   }
 
@@ -153,7 +172,10 @@ fn Reviews.start(edit self, id: ChoiceId, state: Desk) {
   application = state.applications[id.position]
   _ = @commands.send(id, "{application.choices[id.rank].name}\n{application.id}\n")
   @commands.close(id)
-  @running[id] = Attempt { applicant: application.id }
+  @running[id] = Attempt {
+    applicant: application.id,
+    deadline: Clock.monotonic() + @options.time_limit,
+  }
 }
 
 // A review that failed to start is in `running` too, until it's collected.
@@ -165,7 +187,24 @@ fn is_lack_of_room(cause: system.FsError) -> Bool {
 }
 
 fn Reviews.stop(edit self, id: ChoiceId) {
+  @running[id].deadline = none
   if not replace(edit @running[id].is_stopped, true) { @commands.stop(id) }
+}
+
+// `Children` would report a time-out even if the reviewer had exited in time. So in that case just
+// what it left behind is killed, and the review ends with the reviewer's own exit code.
+fn Reviews.time_out(edit self, id: ChoiceId) {
+  @running[id].deadline = none
+  child = @commands.child(id) else return
+  if is_running(child) or Exec.signal(child, :kill, group: true) is not :done {
+    @commands.set_time_limit(id, 0s)
+  }
+}
+
+// This asks about the reviewer itself, where `Exec.has_ended` counts all that it started.
+fn is_running(reviewer: exec.ChildId) -> Bool {
+  pid = Exec.pid(reviewer)
+  pid > 0 and Machine.process(pid) is :ok(_)
 }
 
 fn Reviews.add_output(edit self, id: ChoiceId, bytes: [u8]) {

@@ -1,11 +1,12 @@
-import exec { FakeExec, FakeStreams, Script, Scripts }
+import exec { FakeChildren, FakeExec, FakeStreams, Script, Scripts }
 import sim
 import system { FakeDisk, FakeLog, FsError }
-import unix { SystemError }
+import unix { Children, FakeMachine, FakeProcess, SystemError }
 import ./stories { desk_with }
 
 with Exec, Scripts = FakeExec.new(), Net = FakeStreams.new(), Log = FakeLog.new()
 with FileInfo = FakeDisk.new()
+with Children = FakeChildren.new(), Process = FakeProcess.new(), Machine = FakeMachine.new()
 
 fn answers(text: Str, after: Duration = 10s) -> Script {
   Script { steps: [:read_to_end, :sleep(after), :stdout(text)] }
@@ -56,6 +57,24 @@ test "a reviewer that fails, rambles or hangs gives no verdict, and is asked aga
   var reviews = wanting(1, at_once: 1)
   expect reviews.next_verdicts() == [:no_answer]
   expect reviews.next_verdicts() == [:refused("")]
+}
+
+test "a reviewer that's still running at its time limit is asked to stop, whatever it has printed" {
+  Exec.register("review", Script { steps: [:read_to_end, :stdout("approved"), :sleep(24h)] })
+  var reviews = wanting(1, at_once: 1)
+  began = Clock.monotonic()
+  expect reviews.next_verdicts() == [:no_answer] and (Clock.monotonic() - began).seconds() == 60
+  expect Exec.signals.first() == :term
+  expect Log.lines == [`"0": the reviewer took too long, so it will be asked again`]
+}
+
+test "a reviewer that the system can't tell about is still stopped at its time limit" {
+  Exec.register("review", Script { steps: [:read_to_end, :stdout("approved"), :sleep(24h)] })
+  Machine.process.answer_next(:failed(each(:missing, :too_many)))
+  if each(false, true) { Exec.signal.answer_next(:failed(:denied)) }
+  var reviews = wanting(1, at_once: 1)
+  began = Clock.monotonic()
+  expect reviews.next_verdicts() == [:no_answer] and (Clock.monotonic() - began).seconds() == 60
 }
 
 test "an answer may come in pieces, and what goes to standard error is no part of it" {

@@ -78,6 +78,13 @@ def send(worker, requests):
     worker.stdin.flush()
 
 
+def wait_for_file(path):
+    give_up_at = time.monotonic() + 20
+    while not os.path.exists(path):
+        assert time.monotonic() < give_up_at
+        time.sleep(0.01)
+
+
 def check_nothing_is_left(worker):
     """All that a reviewer starts has the worker's standard error, so that ends once they're gone."""
     worker.communicate(timeout=20)
@@ -134,13 +141,19 @@ def check_leftovers_are_stopped_early(stop):
     id = f"cd {folder}; (sleep 0.1; touch started; sleep 1.5; touch late) & echo approved"
     worker = start()
     send(worker, apply(id, "Noor"))
-    give_up_at = time.monotonic() + 20
-    while not os.path.exists(f"{folder}/started"):
-        assert time.monotonic() < give_up_at
-        time.sleep(0.01)
+    wait_for_file(f"{folder}/started")
     stop(worker, id)
     check_nothing_is_left(worker)
     assert os.listdir(folder) == ["started"]
+
+
+def check_output_held_by_another_process():
+    worker = start()
+    review = "echo $$ > new; mv new pid; until [ -e held ]; do sleep 0.01; done; echo approved"
+    send(worker, apply(review, "Noor"))
+    wait_for_file("pid")
+    with open("pid") as pid, open(f"/proc/{int(pid.read())}/fd/1", "w"), open("held", "w"):
+        assert '"awarded"' in worker.communicate(timeout=20)[0]
 
 
 def check_no_wait_without_leftovers():
@@ -162,4 +175,5 @@ check_reviewers_that_run_out_of_time()
 check_leftovers_are_stopped_early(lambda worker, id: send(worker, json.dumps({"type": "withdraw", "id": id}) + "\n"))
 check_leftovers_are_stopped_early(lambda worker, _: worker.send_signal(signal.SIGTERM))
 check_leftovers_are_stopped_early(lambda worker, _: worker.send_signal(signal.SIGKILL))
+check_output_held_by_another_process()
 check_no_wait_without_leftovers()
