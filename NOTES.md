@@ -1,7 +1,7 @@
 # Notes
 
 ## Open questions
-None.
+- **Does rule 15 cover a gap that an earlier group has replaced with no gap?** For now it doesn't: a later group sees just what the earlier ones have left. So after `["", " al "]`, the group `[" mohammed ", " mohd "]` finds no gap before the "Mohd" of "Al Mohd", where after `[" ", " al "]` it does. The other way would need a new edition.
 
 ## Rules that must always hold
 1. An award that's still held never clashes with any other held name, under the matching that their desk was started with, even across a crash or a restart. A desk whose files were cut short is beyond this rule, as README.md says.
@@ -55,6 +55,6 @@ None.
 - One worker or list at a time can open a desk. A new worker tells everyone who is waiting where they stand.
 - A list opens the desk as a worker does, so it needs to be able to write there, and recovers from a crash in the same way. It exits with 2 on a desk that was never started, and with 1 on one that a worker couldn't open or that lacks its rules or one of its two files.
 - Punctuation that's listed in a spelling is literal, so `["abdul", "abd-al"]` doesn't cover "Abd al".
-- Only spellings of one group share a gap, and a later group sees just what that one has left. So `["", " al "]` joins the words on both sides of "al" for the groups after it, where `[" ", " al "]` keeps the gap. A spelling that's nothing but a gap doesn't match one that another has just ended on.
+- A spelling that's nothing but a gap doesn't match one that another of its group has just ended on.
 - Groups of `same_words` may share their first word.
 - Rules are refused if a word is in two groups of `same_words` that begin with different words, if an entry there isn't one word, or if an entry has nothing to match. These reasons come before README.md's check of spellings as whole names, which takes in all of the rules, `same_words` and `ignored_words` too.

@@ -1,4 +1,5 @@
 # Reviews
+Each review describes the program as it was then. Since these two, their three bugs and gap 2 have been fixed, for matching only on new desks. Gap 9 is closed for a register that's given as a file, and gap 6 is now a rule in NOTES.md. The owner has kept the other gaps as limits.
 
 ## 2027-01-09, of c6a6567
 One bug was found, in matching. Everything below was seen on the built program.
