@@ -1,8 +1,5 @@
 # Notes
 
-## Open questions
-- **Does rule 15 cover a gap that an earlier group has replaced with no gap?** For now it doesn't: a later group sees just what the earlier ones have left. So after `["", " al "]`, the group `[" mohammed ", " mohd "]` finds no gap before the "Mohd" of "Al Mohd", where after `[" ", " al "]` it does. The other way would need a new edition.
-
 ## Rules that must always hold
 1. An award that's still held never clashes with any other held name, under the matching that their desk was started with, even across a crash or a restart. A desk whose files were cut short is beyond this rule, as README.md says.
 2. Nobody is awarded a name that someone who applied earlier could still receive, however quick their review was.
@@ -18,7 +15,7 @@
 12. Once my request to add a name has been accepted and answered, the name stays on my list, even across a crash.
 13. It's too late for me to add a name that a later applicant was awarded, even if they've released it. If rule 3 makes it taken for me anyway, it's added as taken.
 14. Nobody is awarded a name, or found unsuccessful, until every request in a file has been acted on, in order.
-15. On a new desk, a space in a spelling matches a gap even if another spelling has just ended on it, or it's typed with punctuation that only earlier groups list.
+15. On a new desk, a space in a spelling matches a gap even if another spelling has just ended on it, or it's typed with punctuation that only earlier groups list. A later group sees just what the earlier ones have left, so a gap that one has removed is gone.
 16. A verdict that's printed within 2 seconds of the reviewer's exit, and within the time limit, is never lost.
 
 ## Other rules
