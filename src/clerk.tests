@@ -1,6 +1,7 @@
 import random { Rng }
 import unicode
 import ./plain_clerk { PlainClerk, all_names }
+import ./requests { add_name, release }
 
 const rules = names.Rules { same_spellings: [["u", "oo", "ou"]], ignored_words: ["llc"] }
 
@@ -16,6 +17,15 @@ fn Clerk.ask(edit self, line: Str) -> List<Text> {
 fn Clerk.tell(edit self, position: Size, rank: Size, verdict: Verdict) -> List<Text> {
   @hear(ChoiceId { position, rank }, verdict)
   @news()
+}
+
+// Also checks that the rejection has the request's line number, and that nothing has changed.
+fn Clerk.reason_to_reject(edit self, line: Str) -> Text {
+  before = copy @state.applications
+  @read_line(7, line)
+  [:rejected(rejected)] = @finish_round().notices else panic("expected one rejection")
+  expect rejected.line == 7 and @state.applications == before
+  rejected.reason
 }
 
 const amal = `{"type":"apply","id":"amal","names":["Falcon","Noor"]}`
@@ -109,11 +119,7 @@ test "a wrong request is rejected, and changes nothing" {
   )
   var clerk = with_amal_and_badr()
   _ = clerk.tell(0, 0, :approved)
-  before = copy clerk.state.applications
-  clerk.read_line(7, line)
-  [:rejected(rejected)] = clerk.finish_round().notices else panic("expected one rejection")
-  expect rejected.line == 7 and rejected.reason.contains(reason)
-  expect clerk.state.applications == before
+  expect clerk.reason_to_reject(line).contains(reason)
 }
 
 fn rejection(edition: names.Edition, choices: [Text]) -> Text? {
@@ -306,13 +312,8 @@ test "a wrong registration, or a withdrawal of one, is rejected for its first fa
   _ = clerk.ask(`{"type":"apply","id":"dana","names":["Pearl"]}`)
   _ = clerk.tell(0, 0, :approved)
   _ = clerk.ask(noor)
-  before = copy clerk.state.applications
-  clerk.read_line(7, line)
-  [:rejected(rejected)] = clerk.finish_round().notices else panic("expected one rejection")
-  expect rejected.reason == reason and clerk.state.applications == before
+  expect clerk.reason_to_reject(line) == reason
 }
-
-fn release(id: Str) -> Text { json.encode(Request.release(Applicant { id })) }
 
 const noor_is_released = `{"type":"released","id":"L-7","name":"Noor LLC"}`
 
@@ -372,17 +373,6 @@ test "catching up on a release doesn't award a name that its round then register
   second = clerk.finish_round().changes
   expect second.events.size == 4 and next.catch_up([first, second])
   expect next.state.applications == clerk.state.applications
-}
-
-fn add_name(id: Str, name: Str) -> Text { json.encode(Request.add_name(OneName { id, name })) }
-
-// Also checks that the request changes nothing.
-fn Clerk.reason_to_reject(edit self, line: Str) -> Text {
-  before = copy @state.applications
-  @read_line(1, line)
-  [:rejected(rejected)] = @finish_round().notices else panic("expected one rejection")
-  expect @state.applications == before
-  rejected.reason
 }
 
 test "a name that arrives with the verdict that would close its application is still added" {

@@ -7,8 +7,9 @@ import server/scenarios {
   start_command, wait, write_file,
 }
 import server/wal
-import ./messages { Applicant, Form, Notice, OneName, Request }
+import ./messages { Notice }
 import ./names { newest_edition }
+import ./requests { add_name, apply, register, release, status, withdraw_name }
 
 const rules_file = `{"same_spellings": [["u", "oo", "ou"]], "ignored_words": ["llc"]}`
 const command = "--desk desk --rules rules --reviewer review"
@@ -39,10 +40,6 @@ fn with_tool(scene: fn()) {
     other_programs: reviewer,
     scene,
   )
-}
-
-fn apply(id: Str, choices: [Text]) -> Text {
-  json.encode(Request.apply(Form { id, names: choices })) + "\n"
 }
 
 // The decisions in a run's output, in order, such as "amal 30=Noor" or "badr 1=".
@@ -335,8 +332,6 @@ fn save_old_desk() {
   write_file("desk/journal.1", "\n{"-".repeat(62)}\n")
 }
 
-fn status(id: Str) -> Text { json.encode(Request.status(Applicant { id })) + "\n" }
-
 test "an old desk opens again and again, and matches and accepts names as it did" with scenarios {
   with_tool(() => {
     save_old_desk()
@@ -612,12 +607,6 @@ test "run after run can be cut short, and the awards are still those of arrival 
 }
 
 const list_command = "--desk desk --list"
-
-fn register(id: Str, name: Str) -> Text {
-  json.encode(Request.register(OneName { id, name })) + "\n"
-}
-
-fn release(id: Str) -> Text { json.encode(Request.release(Applicant { id })) + "\n" }
 
 test "a list ignores the rules, the reviewer and its input" with scenarios {
   with_tool(() => {
@@ -1056,10 +1045,6 @@ test "wrong additions are rejected, and repeats are still known after a restart"
   })
 }
 
-fn add_name(id: Str, name: Str) -> Text {
-  json.encode(Request.add_name(OneName { id, name })) + "\n"
-}
-
 test "an added name gets its own review, and the running ones carry on" with scenarios {
   with_tool(() => {
     worker = start_command(command)
@@ -1171,7 +1156,7 @@ fn draw_request(edit rng: random.Rng) -> Text {
   name = Name.all[rng.below(Name.all.size)].text
   match rng.below(8) {
     0..=2 => apply(id, [copy name])
-    3 => json.encode(Request.withdraw_name(OneName { id, name })) + "\n"
+    3 => withdraw_name(id, name)
     4 => add_name(id, name)
     5 => register("L-{rng.below(3)}", name)
     6 => release("L-{rng.below(3)}")
