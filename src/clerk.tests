@@ -122,6 +122,9 @@ test "a wrong request is rejected, and changes nothing" {
   expect clerk.reason_to_reject(line).contains(reason)
 }
 
+// Every edition after the first, so that a new one is tried as soon as it's added.
+const alphabet_checking_editions = names.Edition.all.filter(edition => edition != :first)
+
 fn rejection(edition: names.Edition, choices: [Text]) -> Text? {
   var clerk = Clerk(Matcher(rules, edition))
   _ = clerk.carry_out(:apply(Form { id: "a", names: choices })) catch e { return e.reason }
@@ -129,6 +132,7 @@ fn rejection(edition: names.Edition, choices: [Text]) -> Text? {
 }
 
 test "no Latin letter is accepted beside a Cyrillic or Greek one, and any other letter is" {
+  edition = each(alphabet_checking_editions)
   for code in 0..0x20000 {
     letter = Char.of(u32(code)) else continue
     if not unicode.is_letter(letter) or unicode.nfkd("{letter}") != "{letter}" { continue }
@@ -138,26 +142,29 @@ test "no Latin letter is accepted beside a Cyrillic or Greek one, and any other 
       ("{letter} ж", script is :latin),
       ("λ-{letter}", script is :latin),
     ] {
-      expect (name, rejection(:second, [name]) is not none) == (name, is_mixed)
+      expect (name, rejection(edition, [name]) is not none) == (name, is_mixed)
     }
   }
 }
 
 test "alphabets are judged without the differences that never count, and before the rules" {
+  edition = each(alphabet_checking_editions)
   mixed: Text = each("Ромашка LLC", "𝐍оор", "N𝛐𝛐r", "Nóόr", "µTech", "Ромашка №1")
-  expect rejection(:second, ["Oasis", mixed, "Nооr"]) == "{json.quote(mixed)} mixes alphabets"
+  expect rejection(edition, ["Oasis", mixed, "Nооr"]) == "{json.quote(mixed)} mixes alphabets"
   expect rejection(:first, [mixed]) is none
 }
 
 test "only the letters of one name can mix alphabets" {
+  edition = each(alphabet_checking_editions)
   name: Text = each("Ромашка™", "Ромашка℠ ٢٤", "Ром\u{363}ашка", "Noor\u{483} ϶")
-  expect rejection(:second, [name, "Oasis", "Ωμέγα"]) is none
+  expect rejection(edition, [name, "Oasis", "Ωμέγα"]) is none
 }
 
 test "any other reason to reject an application comes before mixed alphabets" {
+  edition = each(alphabet_checking_editions)
   other: Text = each("LLC", "A\nB", "Nооr")
   expect rejection(:first, ["Nооr", other]) is some(reason)
-    and rejection(:second, ["Nооr", other]) == reason
+    and rejection(edition, ["Nооr", other]) == reason
 }
 
 test "a damaged line gets one answer" (position: u16, new_byte: u8?) {
