@@ -7,49 +7,12 @@ import server/scenarios {
   start_command, wait, write_file,
 }
 import server/wal
-import ./messages { Notice }
 import ./names { newest_edition }
+import ./end_to_end/tool {
+  apply_in_turn, command, decisions, expect_notices, lines, list_command, rules_file, shell_command,
+  with_tool,
+}
 import ./requests { add_name, apply, register, release, status, withdraw_name }
-
-const rules_file = `{"same_spellings": [["u", "oo", "ou"]], "ignored_words": ["llc"]}`
-const command = "--desk desk --rules rules --reviewer review"
-
-// An id such as "amal 30" makes each of that applicant's reviews take 30 s. Royal names are
-// refused, a family name is approved only for that family, and one with "Crash" in it never gets a
-// verdict. The owner's examples have ids such as "echo refused #3", which are also their verdicts.
-fn reviewer(_program: Str) -> u8 {
-  input = io.read_stdin() catch _ { return 1 }
-  [name, id] = input.utf8_lossy().lines().map(line => copy line) else return 1
-  _ = tasks.sleep(Duration.from_seconds(id.words().last()?.to_int() else 1))
-  if name.contains("Crash") { return 1 }
-  if id.starts_with("echo refused") {
-    Console.print("refused")
-    return 0
-  }
-
-  needs_consent = name.contains("Royal") or (name.contains("Haddad") and not id.contains("haddad"))
-  Console.print(if needs_consent { "refused: needs consent" } else { "approved" })
-  0
-}
-
-fn with_tool(scene: fn()) {
-  scenarios.run(
-    main,
-    autostart: false,
-    files: [("rules", rules_file)],
-    other_programs: reviewer,
-    scene,
-  )
-}
-
-// The decisions in a run's output, in order, such as "amal 30=Noor" or "badr 1=".
-fn decisions(output: Str) -> List<Text> {
-  output.lines().filter_map(line => match json.try_decode<Notice>(line) else panic("not a notice") {
-    :awarded(award) => "{award.id}={award.name}"
-    :unsuccessful(loss) => "{loss.id}="
-    else => none
-  })
-}
 
 test "a quick applicant waits for a slow rival, and holds nobody else up" with scenarios {
   with_tool(() => {
@@ -116,13 +79,6 @@ test "the awards are those of serving one applicant at a time" (lists: List<List
     ran = run_command("{command} --reviews {at_once}", input: input)
     expect ran.exit_code == 0 and decisions(ran.stdout).sorted() == expected
   })
-}
-
-// Sends one application for each list of names, with the ids `first` and up, to a reviewer that
-// takes them one at a time.
-fn apply_in_turn(lists: [List<Text>], first: Int = 1) -> CommandResult {
-  input = List.filled_by(lists.size, at => apply("#{first + at}", lists[at])).join("")
-  run_command("{command} --reviews 1", input: input)
 }
 
 test "a trademark sign or a stroke through a letter doesn't make a new name" with scenarios {
@@ -606,8 +562,6 @@ test "run after run can be cut short, and the awards are still those of arrival 
   })
 }
 
-const list_command = "--desk desk --list"
-
 test "a list ignores the rules, the reviewer and its input" with scenarios {
   with_tool(() => {
     _ = run_command(command, input: apply("a", ["Noor"]) + register("b", "Oasis"))
@@ -769,18 +723,12 @@ test "a registration stops a slow review, and a release doesn't bring it back" w
   })
 }
 
-fn lines(texts: [Str]) -> Text { texts.map(text => "{text}\n").join("") }
+const al_and_llc_ignored = `{"same_spellings":[["u","oo","ou"]],"ignored_words":["al","llc"]}`
 
-fn expect_notices(requests: [Str], notices: [Str]) {
-  ran = run_command("{command} --reviews 1", input: lines(requests))
-  expect ran.exit_code == 0 and ran.stdout == lines(notices)
-}
-
-const owners_rules = `{"same_spellings":[["u","oo","ou"]],"ignored_words":["al","llc"]}`
-
-test "the owner's worked example of the register" with scenarios {
+test "registered names are taken until they're released, run after run, and held ones are listed"
+    with scenarios {
   with_tool(() => {
-    write_file("rules", owners_rules)
+    write_file("rules", al_and_llc_ignored)
     expect_notices(
       [
         `{"type":"apply","id":"echo approved #1","names":["Al Nour","Oasis"]}`,
@@ -903,7 +851,7 @@ test "the owner's worked example of the register" with scenarios {
 
 test "added names are fallbacks, in the order that they came" with scenarios {
   with_tool(() => {
-    write_file("rules", owners_rules)
+    write_file("rules", al_and_llc_ignored)
     expect_notices(
       [
         `{"type":"apply","id":"echo approved #1","names":["Pearl"]}`,
@@ -930,7 +878,7 @@ test "added names are fallbacks, in the order that they came" with scenarios {
 
 test "an added name holds up a later applicant until it can't be needed" with scenarios {
   with_tool(() => {
-    write_file("rules", owners_rules)
+    write_file("rules", al_and_llc_ignored)
     expect_notices(
       [
         `{"type":"apply","id":"echo approved #1","names":["Pearl"]}`,
@@ -950,7 +898,7 @@ test "an added name holds up a later applicant until it can't be needed" with sc
 
 test "an added name is awarded ahead of a later applicant" with scenarios {
   with_tool(() => {
-    write_file("rules", owners_rules)
+    write_file("rules", al_and_llc_ignored)
     expect_notices(
       [
         `{"type":"apply","id":"echo approved #1","names":["Pearl"]}`,
@@ -972,7 +920,7 @@ test "an added name is awarded ahead of a later applicant" with scenarios {
 
 test "an added name can be taken, and a withdrawn one doesn't come back" with scenarios {
   with_tool(() => {
-    write_file("rules", owners_rules)
+    write_file("rules", al_and_llc_ignored)
     expect_notices(
       [
         `{"type":"register","id":"L-7","name":"Al Noor"}`,
@@ -998,7 +946,7 @@ test "an added name can be taken, and a withdrawn one doesn't come back" with sc
 
 test "wrong additions are rejected, and repeats are still known after a restart" with scenarios {
   with_tool(() => {
-    write_file("rules", owners_rules)
+    write_file("rules", al_and_llc_ignored)
     expect_notices(
       [
         `{"type":"register","id":"L-7","name":"Falcon"}`,
@@ -1112,7 +1060,7 @@ fn let_waiting_input_be_read_at_once() { sim.set_max_delay(0ms) }
 
 fn expect_notices_with_any_ending(requests: [Str], notices: [Str]) {
   let_waiting_input_be_read_at_once()
-  ran = run_command("{command} --reviews 1", input: requests.join("\n") + each("", "\n", "\r\n"))
+  ran = run_command(shell_command, input: requests.join("\n") + each("", "\n", "\r\n"))
   expect ran.exit_code == 0 and ran.stdout == lines(notices)
 }
 
