@@ -8,78 +8,12 @@ import server/scenarios {
 }
 import server/wal
 import ./names { newest_edition }
+import ./end_to_end/one_at_a_time { Name, OneAtATime }
 import ./end_to_end/tool {
   apply_in_turn, command, decisions, expect_notices, lines, list_command, rules_file, shell_command,
   with_tool,
 }
 import ./requests { add_name, apply, register, release, status, withdraw_name }
-
-test "a quick applicant waits for a slow rival, and holds nobody else up" with scenarios {
-  with_tool(() => {
-    worker = start_command(command)
-    worker.type_text(apply("amal 30", ["Royal Falcon", "Noor"]))
-    worker.type_text(apply("badr 1", ["Nour LLC", "Oasis"]) + apply("dana 1", ["Pearl"]))
-    wait(20s)
-    expect decisions(worker.stdout()) == ["dana 1=Pearl"]
-    expect worker.stdout()
-      .contains(`"id":"badr 1","name":"Nour LLC","obstacles":["earlier_fallback"]`)
-
-    wait(15s)  // Both of Amal's reviews ran at once.
-    expect decisions(worker.stdout()) == ["dana 1=Pearl", "amal 30=Noor", "badr 1=Oasis"]
-    worker.close_input()
-    expect worker.wait_for_exit(1s) == 0
-  })
-}
-
-test "a withdrawal frees a name at once, and its review isn't waited for" with scenarios {
-  with_tool(() => {
-    worker = start_command(command)
-    worker.type_text(apply("amal 500", ["Noor"]) + apply("badr 1", ["Nour"]))
-    wait(10s)
-    worker.type_text(`{"type":"withdraw",`)
-    wait(1s)
-    worker.type_text(`"id":"amal 500"}`)
-    worker.close_input()
-    expect worker.wait_for_exit(5s) == 0
-    expect decisions(worker.stdout()) == ["badr 1=Nour"]
-  })
-}
-
-test "one applicant's approval isn't another's, whichever review ends first" with scenarios {
-  with_tool(() => {
-    (first, second) = each(("amal 1", "haddad 9"), ("amal 9", "haddad 1"))
-    ran = run_command(command, input: apply(first, ["Haddad"]) + apply(second, ["Haddad"]))
-    expect decisions(ran.stdout) == ["{first}=", "{second}=Haddad"]
-  })
-}
-
-table Name | text: Str  | root: Str {
-  noor     | "Noor"     | "noor"
-  nour     | "Nour LLC" | "noor"
-  oasis    | "Oasis"    | "oasis"
-  pearl    | "Pearl"    | "pearl"
-  royal    | "Royal"    | "royal"
-}
-
-test "the awards are those of serving one applicant at a time" (lists: List<List<Name>>, seed: u64)
-    with scenarios {
-  var rng = random.new(seed), input = "", taken = Set<Str>(), expected = List<Text>()
-  for position, list in lists.first_items(6) {
-    choices = Set.of(list).keys()
-    if choices.is_empty() { continue }
-    id = "{position} {rng.below(20)}"
-    input.add(apply(id, choices.map(name => copy name.text)))
-    won = choices.first_where(name => name != :royal and not taken.has(name.root))
-    if won is some(name) { taken.add(name.root) }
-    expected.push("{id}={won?.text else ""}")
-  }
-
-  at_once = 1 + rng.below(4)
-  with_tool(() => {
-    ran = run_command("{command} --reviews {at_once}", input: input)
-    expect ran.exit_code == 0 and decisions(ran.stdout).sorted() == expected
-  })
-}
 
 test "a trademark sign or a stroke through a letter doesn't make a new name" with scenarios {
   with_tool(() => {
@@ -144,15 +78,6 @@ test "a review is given as long as --timeout says" with scenarios {
     expect not worker.stdout().contains("review_delayed")
     wait(10s)
     expect worker.stdout().contains("review_delayed") and decisions(worker.stdout()).is_empty()
-  })
-}
-
-test "everyone in a large round gets a notice" with scenarios {
-  with_tool(() => {
-    worker = start_command(command)
-    worker.type_text(List.filled_by(300, number => apply("{number} 500", ["Noor"])).join(""))
-    wait(10s)
-    expect worker.stdout().lines().size == 300
   })
 }
 
@@ -535,7 +460,7 @@ test "a start on a failed and full disk tells nobody what a power cut could undo
 
 test "run after run can be cut short, and the awards are still those of arrival order" (seed: u64)
     with scenarios {
-  var rng = random.new(seed), taken = Set<Str>(), expected = Set<Text>(), heard = ""
+  var rng = random.new(seed), model = OneAtATime(), expected = Set<Text>(), heard = ""
   with_tool(() => {
     for run in 0..4 {
       worker = start_command("{command} --reviews {1 + rng.below(4)}")
@@ -543,9 +468,7 @@ test "run after run can be cut short, and the awards are still those of arrival 
         id = "{run}.{number} {1 + rng.below(5)}"
         choices = Set.of(List.filled_by(2, _ => Name.all[rng.below(Name.all.size)])).keys()
         worker.type_text(apply(id, choices.map(name => copy name.text)))
-        won = choices.first_where(name => name != :royal and not taken.has(name.root))
-        if won is some(name) { taken.add(name.root) }
-        expected.add("{id}={won?.text else ""}")
+        expected.add(model.serve(id, choices))
 
         // Once it has had a notice, an application is never sent again.
         expect becomes_true(1s, () => worker.stdout().contains(json.quote(id)))
