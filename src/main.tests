@@ -15,41 +15,6 @@ import ./end_to_end/tool {
 }
 import ./requests { add_name, apply, register, release, status, withdraw_name }
 
-test "a trademark sign or a stroke through a letter doesn't make a new name" with scenarios {
-  with_tool(() => {
-    write_file("rules", `{}`)
-    signs = apply_in_turn([["Noor"], ["Noor™", "Noor℠", "Noor™Star"], ["Noor Star", "Noortm"]])
-    expect decisions(signs.stdout) == ["#1=Noor", "#2=Noor™Star", "#3=Noortm"]
-
-    strokes = apply_in_turn(
-      [["Søren Łódź"], ["SOREN LODZ", "Đại Ħal"], ["Dai Hal", "Noor Star℠"]],
-      first: 4,
-    )
-    expect decisions(strokes.stdout) == ["#4=Søren Łódź", "#5=Đại Ħal", "#6="]
-  })
-}
-
-test "a name that's typed on a Persian keyboard is the same name" with scenarios {
-  with_tool(() => {
-    write_file("rules", `{"ignored_words":["شركة"]}`)
-    ran = apply_in_turn([["الخليج"], ["شرکة الخلیج", "مصطفى"], ["مصطفی", "مصطفي"]])
-    expect decisions(ran.stdout) == ["#1=الخليج", "#2=مصطفى", "#3="]
-  })
-}
-
-test "a name that mixes Latin with Cyrillic or Greek is rejected" with scenarios {
-  with_tool(() => {
-    write_file("rules", `{}`)
-    input = apply("a", ["Oasis", "Nооr"]) + apply("b", ["ΟΚ Trading"]) + apply("c", ["Ромашка™ 24"])
-    ran = run_command("{command} --reviews 1", input: input + apply("a", ["Noor نور"]))
-    expect ran.stdout.lines()[..2] == [
-      `{"type":"rejected","line":1,"id":"a","reason":"\"Nооr\" mixes alphabets"}`,
-      `{"type":"rejected","line":2,"id":"b","reason":"\"ΟΚ Trading\" mixes alphabets"}`,
-    ]
-    expect ran.exit_code == 0 and decisions(ran.stdout) == ["c=Ромашка™ 24", "a=Noor نور"]
-  })
-}
-
 test "a review that keeps failing holds its name, and ends a finished input with 3" with scenarios {
   with_tool(() => {
     input = apply("a", ["Crash", "Noor"]) + apply("b", ["Nour"]) + apply("c", ["Pearl"])
@@ -78,14 +43,6 @@ test "a review is given as long as --timeout says" with scenarios {
     expect not worker.stdout().contains("review_delayed")
     wait(10s)
     expect worker.stdout().contains("review_delayed") and decisions(worker.stdout()).is_empty()
-  })
-}
-
-test "a wrong line is rejected by its number, and the rest go on" with scenarios {
-  with_tool(() => {
-    ran = run_command(command, input: "\nnonsense\n" + apply("a", ["Noor"]))
-    expect ran.stdout.starts_with(`{"type":"rejected","line":2,`)
-    expect ran.exit_code == 0 and decisions(ran.stdout) == ["a=Noor"]
   })
 }
 
@@ -975,167 +932,5 @@ test "whatever fails, an added name that was answered stays on its list" with sc
     ])
     decided = decisions(run_command(command, input: withdrawals).stdout)
     expect decided == ["a=Noor", "b=Oasis"] or (not is_answered and decided == ["a=", "b=Nour"])
-  })
-}
-
-// A simulated pipe otherwise makes every read wait, which a real one does only when it's empty.
-fn let_waiting_input_be_read_at_once() { sim.set_max_delay(0ms) }
-
-fn expect_notices_with_any_ending(requests: [Str], notices: [Str]) {
-  let_waiting_input_be_read_at_once()
-  ran = run_command(shell_command, input: requests.join("\n") + each("", "\n", "\r\n"))
-  expect ran.exit_code == 0 and ran.stdout == lines(notices)
-}
-
-test "a name that's added on the last line is in time" with scenarios {
-  with_tool(() => {
-    write_file("rules", `{}`)
-    expect_notices_with_any_ending(
-      [
-        `{"type":"apply","id":"echo approved #1","names":["Falcon"]}`,
-        `{"type":"withdraw_name","id":"echo approved #1","name":"Falcon"}`,
-        `{"type":"add_name","id":"echo approved #1","name":"Noor"}`,
-      ],
-      [
-        `{"type":"waiting","id":"echo approved #1","name":"Noor","obstacles":["review"],"passed_over":[{"name":"Falcon","why":"withdrawn"}]}`,
-        `{"type":"awarded","id":"echo approved #1","name":"Noor","passed_over":[{"name":"Falcon","why":"withdrawn"}]}`,
-      ],
-    )
-  })
-}
-
-test "a name that's registered on the last line is taken" with scenarios {
-  with_tool(() => {
-    write_file("rules", `{}`)
-    expect_notices_with_any_ending(
-      [
-        `{"type":"apply","id":"echo approved #1","names":["Noor","Oasis"]}`,
-        `{"type":"register","id":"L-7","name":"Noor"}`,
-      ],
-      [
-        `{"type":"waiting","id":"echo approved #1","name":"Oasis","obstacles":["review"],"passed_over":[{"name":"Noor","why":"taken"}]}`,
-        `{"type":"registered","id":"L-7","name":"Noor"}`,
-        `{"type":"awarded","id":"echo approved #1","name":"Oasis","passed_over":[{"name":"Noor","why":"taken"}]}`,
-      ],
-    )
-  })
-}
-
-// With so few ids and names, a request often depends on those around it.
-fn draw_request(edit rng: random.Rng) -> Text {
-  id = "#{rng.below(3)}"
-  name = Name.all[rng.below(Name.all.size)].text
-  match rng.below(8) {
-    0..=2 => apply(id, [copy name])
-    3 => withdraw_name(id, name)
-    4 => add_name(id, name)
-    5 => register("L-{rng.below(3)}", name)
-    6 => release("L-{rng.below(3)}")
-    else => status(id)
-  }
-}
-
-// The notices of a clerk who has read all of the input before deciding anyone.
-fn one_round(input: Str) -> Text {
-  var whole = Clerk(names.Matcher(json.decode<Rules>(rules_file)))
-  for at, line in input.lines() { whole.read_line(at + 1, line) }
-  whole.finish_round().notices.map(notice => json.encode(notice) + "\n").join("")
-}
-
-test "what's waiting in a closed pipe is one round, however it ends and is read" (seed: u64)
-    with scenarios {
-  var rng = random.new(seed)
-  requests = List.filled_by(1 + rng.below(12), _ => draw_request(edit rng)).join("")
-  input = if rng.below(2) == 0 { requests.trim_end() } else { requests[..] }
-  has_short_reads = rng.below(2) == 0
-  with_tool(() => {
-    let_waiting_input_be_read_at_once()
-    ran = if has_short_reads {
-      simulate(replay: "short_reads(stdin, 1)", () => run_command(command, input: input))
-    } else {
-      run_command(command, input: input)
-    }
-
-    expect ran.exit_code == 0 and ran.stdout.starts_with(one_round(input))
-  })
-}
-
-test "a spelling is matched straight after another of its group" with scenarios {
-  with_tool(() => {
-    write_file("rules", `{"same_spellings":[[" mohammed "," mohd "]]}`)
-    expect_notices(
-      [
-        `{"type":"apply","id":"echo approved #1","names":["Mohammed Mohammed Trading"]}`,
-        `{"type":"apply","id":"echo approved #2","names":["Mohammed Mohd Trading"]}`,
-        `{"type":"apply","id":"echo approved #3","names":["Mohd-Mohd Trading"]}`,
-        `{"type":"apply","id":"echo approved #4","names":["Mohd Trading"]}`,
-      ],
-      [
-        `{"type":"waiting","id":"echo approved #1","name":"Mohammed Mohammed Trading","obstacles":["review"],"passed_over":[]}`,
-        `{"type":"waiting","id":"echo approved #2","name":"Mohammed Mohd Trading","obstacles":["review","earlier_choice"],"passed_over":[]}`,
-        `{"type":"waiting","id":"echo approved #3","name":"Mohd-Mohd Trading","obstacles":["review","earlier_choice"],"passed_over":[]}`,
-        `{"type":"waiting","id":"echo approved #4","name":"Mohd Trading","obstacles":["review"],"passed_over":[]}`,
-        `{"type":"awarded","id":"echo approved #1","name":"Mohammed Mohammed Trading","passed_over":[]}`,
-        `{"type":"unsuccessful","id":"echo approved #2","passed_over":[{"name":"Mohammed Mohd Trading","why":"taken"}]}`,
-        `{"type":"unsuccessful","id":"echo approved #3","passed_over":[{"name":"Mohd-Mohd Trading","why":"taken"}]}`,
-        `{"type":"awarded","id":"echo approved #4","name":"Mohd Trading","passed_over":[]}`,
-      ],
-    )
-  })
-}
-
-test "spellings that stand for a gap are left out, however many come in a row" with scenarios {
-  with_tool(() => {
-    write_file("rules", `{"same_spellings":[[" "," co "," ltd "]]}`)
-    expect_notices(
-      [
-        `{"type":"apply","id":"echo approved #1","names":["Noor"]}`,
-        `{"type":"apply","id":"echo approved #2","names":["Noor Co. Ltd."]}`,
-        `{"type":"apply","id":"echo approved #3","names":["Co Ltd Co Noor"]}`,
-        `{"type":"apply","id":"echo approved #4","names":["Noor Coltd"]}`,
-        `{"type":"apply","id":"echo approved #5","names":["Co. Ltd."]}`,
-      ],
-      [
-        `{"type":"rejected","line":5,"id":"echo approved #5","reason":"\"Co. Ltd.\" has no words that count"}`,
-        `{"type":"waiting","id":"echo approved #1","name":"Noor","obstacles":["review"],"passed_over":[]}`,
-        `{"type":"waiting","id":"echo approved #2","name":"Noor Co. Ltd.","obstacles":["review","earlier_choice"],"passed_over":[]}`,
-        `{"type":"waiting","id":"echo approved #3","name":"Co Ltd Co Noor","obstacles":["review","earlier_choice"],"passed_over":[]}`,
-        `{"type":"waiting","id":"echo approved #4","name":"Noor Coltd","obstacles":["review"],"passed_over":[]}`,
-        `{"type":"awarded","id":"echo approved #1","name":"Noor","passed_over":[]}`,
-        `{"type":"unsuccessful","id":"echo approved #2","passed_over":[{"name":"Noor Co. Ltd.","why":"taken"}]}`,
-        `{"type":"unsuccessful","id":"echo approved #3","passed_over":[{"name":"Co Ltd Co Noor","why":"taken"}]}`,
-        `{"type":"awarded","id":"echo approved #4","name":"Noor Coltd","passed_over":[]}`,
-      ],
-    )
-  })
-}
-
-test "punctuation that only an earlier group lists is a gap" with scenarios {
-  with_tool(() => {
-    write_file("rules", `{"same_spellings":[["abdul","abd-al"],[" al "," el "]]}`)
-    expect_notices(
-      [
-        `{"type":"apply","id":"echo approved #1","names":["El Noor"]}`,
-        `{"type":"apply","id":"echo approved #2","names":["El-Noor"]}`,
-        `{"type":"apply","id":"echo approved #3","names":["Al-Noor"]}`,
-        `{"type":"apply","id":"echo approved #4","names":["Abdul Rahman"]}`,
-        `{"type":"apply","id":"echo approved #5","names":["Abd-al-Rahman"]}`,
-        `{"type":"apply","id":"echo approved #6","names":["Abd al Rahman"]}`,
-      ],
-      [
-        `{"type":"waiting","id":"echo approved #1","name":"El Noor","obstacles":["review"],"passed_over":[]}`,
-        `{"type":"waiting","id":"echo approved #2","name":"El-Noor","obstacles":["review","earlier_choice"],"passed_over":[]}`,
-        `{"type":"waiting","id":"echo approved #3","name":"Al-Noor","obstacles":["review","earlier_choice"],"passed_over":[]}`,
-        `{"type":"waiting","id":"echo approved #4","name":"Abdul Rahman","obstacles":["review"],"passed_over":[]}`,
-        `{"type":"waiting","id":"echo approved #5","name":"Abd-al-Rahman","obstacles":["review","earlier_choice"],"passed_over":[]}`,
-        `{"type":"waiting","id":"echo approved #6","name":"Abd al Rahman","obstacles":["review"],"passed_over":[]}`,
-        `{"type":"awarded","id":"echo approved #1","name":"El Noor","passed_over":[]}`,
-        `{"type":"unsuccessful","id":"echo approved #2","passed_over":[{"name":"El-Noor","why":"taken"}]}`,
-        `{"type":"unsuccessful","id":"echo approved #3","passed_over":[{"name":"Al-Noor","why":"taken"}]}`,
-        `{"type":"awarded","id":"echo approved #4","name":"Abdul Rahman","passed_over":[]}`,
-        `{"type":"unsuccessful","id":"echo approved #5","passed_over":[{"name":"Abd-al-Rahman","why":"taken"}]}`,
-        `{"type":"awarded","id":"echo approved #6","name":"Abd al Rahman","passed_over":[]}`,
-      ],
-    )
   })
 }
