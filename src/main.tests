@@ -6,9 +6,11 @@ import server/scenarios {
   CommandResult, HostProcess, becomes_true, main_host, power_loss, read_file, run_command,
   start_command, wait, write_file,
 }
-import server/wal
-import ./names { newest_edition }
 import ./end_to_end/one_at_a_time { Name, OneAtATime }
+import ./end_to_end/saved_desks {
+  Mismatch, a_applies, a_is_approved, a_wins, b_applies, b_is_approved, b_loses, save_mismatch,
+  save_old_desk, save_records, save_round, saved_records, setup_record, shadowed_spellings,
+}
 import ./end_to_end/tool {
   apply_in_turn, command, decisions, expect_notices, lines, list_command, rules_file, shell_command,
   with_tool,
@@ -113,102 +115,11 @@ test "a change to any one rule is refused" with scenarios {
   })
 }
 
-fn setup_record(edition: Str) -> Text {
-  `{"setup":{"rules":` + rules_file + `,"edition":"` + edition + `"}}`
-}
-
-fn save_records(records: [Text]) {
-  main_host().run_function(() => {
-    var log = wal.open_blocking("desk", "journal", _ => true)
-    for record in records { log.append(record) }
-    wal.ended(log)
-  })
-}
-
-// Leaves a desk as an old or a new worker would have, with one round that's written out in the
-// saved format.
-fn save_round(events: [Str], decisions: [Str]) {
-  save_records([
-    each(`{"rules":` + rules_file + "}", setup_record("second"), setup_record(newest_edition.name)),
-    `{"changes":{"events":[` + events.join(",") + `],"decisions":[` + decisions.join(",") + "]}}",
-  ])
-}
-
-const a_applies = `{"request":{"type":"apply","id":"a","names":["Noor","Oasis"]}}`
-const b_applies = `{"request":{"type":"apply","id":"b","names":["Nour"]}}`
-const a_is_approved = `{"verdict":[{"position":0,"rank":0},"approved"]}`
-const b_is_approved = `{"verdict":[{"position":1,"rank":0},"approved"]}`
-const a_wins = `{"position":0,"outcome":{"awarded":0}}`
-const b_loses = `{"position":1,"outcome":"unsuccessful"}`
-
 test "a saved history that leads to its decisions is carried on" with scenarios {
   with_tool(() => {
     save_round([a_applies, b_applies, b_is_approved, a_is_approved], [a_wins, b_loses])
     ran = run_command(command, input: apply("c", ["Nur", "Oasis"]))
     expect ran.exit_code == 0 and decisions(ran.stdout) == ["a=Noor", "b=", "c=Oasis"]
-  })
-}
-
-const shadowed_spellings = `{"same_spellings":[["a ","ah "],["abdullah","abdallah"]]}`
-
-// What a worker from before there were editions saved, once it had awarded three names under those
-// rules. The last of them has Cyrillic letters.
-const old_journal = [
-  `2184213496 1 `,
-  `1919011113 15 {"rules":{"same_spellings":[["a ","ah "],["abdullah","abdallah"]],"same_words":[],"ignored_words":[],"compare":"words_in_order"}}`,
-  `2020939148 160 {"changes":{"events":[{"request":{"type":"apply","id":"echo approved #1","names":["Søren"]}},{"request":{"type":"apply","id":"echo approved #2","names":["Soren"]}},{"request":{"type":"apply","id":"echo approved #3","names":["Nооr"]}}],"decisions":[]}}`,
-  `4009520994 431 {"changes":{"events":[{"verdict":[{"position":0,"rank":0},"approved"]}],"decisions":[{"position":0,"outcome":{"awarded":0}}]}}`,
-  `509196697 574 {"changes":{"events":[{"verdict":[{"position":1,"rank":0},"approved"]}],"decisions":[{"position":1,"outcome":{"awarded":0}}]}}`,
-  `3675586557 716 {"changes":{"events":[{"verdict":[{"position":2,"rank":0},"approved"]}],"decisions":[{"position":2,"outcome":{"awarded":0}}]}}`,
-  `2398042861 859 "all_sent"`,
-  `1152045541 =886`,
-]
-
-fn save_old_desk() {
-  write_file("rules", shadowed_spellings)
-  write_file("desk/journal.0", old_journal.map(record => "\n{record}\n").join(""))
-  write_file("desk/journal.1", "\n{"-".repeat(62)}\n")
-}
-
-test "an old desk opens again and again, and matches and accepts names as it did" with scenarios {
-  with_tool(() => {
-    save_old_desk()
-    [one, two, three, four, five] =
-      List.filled_by(5, at => "echo approved #{at + 1}") else panic("there are five ids")
-
-    input = status(one) + status(two) + status(three) + apply(four, ["SØREN", "Soren™"])
-    first = run_command(command, input: input)
-    expect first.exit_code == 0
-    expect decisions(first.stdout)
-      == ["{one}=Søren", "{two}=Soren", "{three}=Nооr", "{four}=Soren™"]
-
-    second = run_command(command, input: status(four) + apply(five, ["Sorentm", "ΟΚ Trading"]))
-    expect second.exit_code == 0
-    expect decisions(second.stdout) == ["{four}=Soren™", "{five}=ΟΚ Trading"]
-
-    power_loss()
-    expect decisions(run_command(command, input: apply("a", ["Søren", "Łódź", "Lodz"])).stdout)
-      == ["a=Łódź"]
-    expect decisions(run_command(command, input: apply("b", ["Lodz"])).stdout) == ["b=Lodz"]
-  })
-}
-
-test "an older desk keeps its awards, and goes on matching gaps as it did" with scenarios {
-  with_tool(() => {
-    rules = `{"same_spellings":[["abdul","abd-al"],[" al "," el "]]}`
-    write_file("rules", rules)
-    save_records([
-      `{"setup":{"rules":` + rules + `,"edition":"` + each("first", "second") + `"}}`,
-      `{"changes":{"events":[{"request":{"type":"apply","id":"a","names":["El Noor"]}},{"request":{"type":"apply","id":"b","names":["El-Noor"]}},`
-        + "{a_is_approved},{b_is_approved}"
-        + `],"decisions":[{"position":0,"outcome":{"awarded":0}},{"position":1,"outcome":{"awarded":0}}]}}`,
-      `"all_sent"`,
-    ])
-
-    ran = apply_in_turn([["Al Noor", "Al Al Dune"], ["El Al Dune", "Al El Dune"]])
-    expect ran.exit_code == 0 and decisions(ran.stdout) == ["#1=Al Al Dune", "#2=Al El Dune"]
-    expect run_command(list_command).stdout
-      .starts_with(register("a", "El Noor") + register("b", "El-Noor"))
   })
 }
 
@@ -229,83 +140,12 @@ test "rules that would keep a group's spellings apart start no desk" with scenar
   })
 }
 
-fn saved_records() -> List<Text> {
-  var records = List<Text>()
-  main_host().run_function(() => wal.read("desk", "journal", record => {
-    records.push(record.utf8_lossy())
-    true
-  }))
-
-  records
-}
-
-test "a new desk's first record says which matching it was started with" with scenarios {
-  with_tool(() => {
-    write_file("rules", `{}`)
-    expect run_command(command).exit_code == 0
-    expect saved_records()[0]
-      == `{"setup":{"rules":{"same_spellings":[],"same_words":[],"ignored_words":[],"compare":"words_in_order"},"edition":"third"}}`
-  })
-}
-
-test "a new desk keeps its matching after a restart" with scenarios {
-  with_tool(() => {
-    if each(false, true) { save_records([]) }  // A first run may stop before it saves anything.
-    expect decisions(run_command(command, input: apply("a", ["Søren"])).stdout) == ["a=Søren"]
-    expect decisions(run_command(command, input: apply("b", ["Soren"])).stdout) == ["b="]
-  })
-}
-
-test "a history with no setup isn't taken for a new desk" with scenarios {
-  with_tool(() => {
-    save_records([`{"changes":{"events":[` + b_applies + `],"decisions":[]}}`])
-    expect decisions(run_command(command).stdout) == ["b=Nour"]
-    expect decisions(run_command(command, input: apply("c", ["Nour™"])).stdout) == ["c=Nour™"]
-  })
-}
-
-test "a desk whose matching this worker doesn't know isn't opened with another" with scenarios {
-  with_tool(() => {
-    save_records([setup_record("later")])
-    ran = run_command(command, input: apply("a", ["Noor"]))
-    expect ran.exit_code == 1 and ran.stdout == ""
-  })
-}
-
 test "rules that are refused leave no desk behind" with scenarios {
   with_tool(() => {
     write_file("rules", `{"ignored_words": [""]}`)
     expect run_command(command).exit_code == 2
     main_host().run_function(() => { expect not io.exists("desk") })
   })
-}
-
-type Mismatch =
-  | award_without_approval
-  | award_missing
-  | other_name_awarded
-  | clashing_awards
-  | decided_twice
-  | request_for_nobody
-  | verdict_for_nobody
-  | verdict_for_no_name
-
-fn save_mismatch(mismatch: Mismatch) {
-  match mismatch {
-    :award_without_approval => save_round([a_applies], [a_wins])
-    :award_missing => save_round([a_applies, a_is_approved], [])
-    :other_name_awarded =>
-      save_round([a_applies, a_is_approved], [`{"position":0,"outcome":{"awarded":1}}`])
-    :clashing_awards => save_round(
-      [a_applies, b_applies, a_is_approved, b_is_approved],
-      [a_wins, `{"position":1,"outcome":{"awarded":0}}`],
-    )
-    :decided_twice => save_round([a_applies, a_is_approved], [a_wins, a_wins])
-    :request_for_nobody => save_round([`{"request":{"type":"withdraw","id":"a"}}`], [])
-    :verdict_for_nobody => save_round([a_applies, b_is_approved], [])
-    :verdict_for_no_name =>
-      save_round([a_applies, `{"verdict":[{"position":0,"rank":2},"approved"]}`], [])
-  }
 }
 
 test "a saved history that doesn't lead to its decisions stops every start" with scenarios {
@@ -535,30 +375,6 @@ test "a damaged desk isn't listed" with scenarios {
     }
 
     expect_no_list()
-  })
-}
-
-test "an old desk keeps a register under its own matching, and its list moves to a new desk"
-    with scenarios {
-  with_tool(() => {
-    save_old_desk()
-    input = register("a", "Łódź") + register("b", "SOREN") + release("echo approved #2")
-    ran = run_command(command, input: input + apply("c", ["ŁÓDŹ", "Soren"]) + apply("d", ["Lodz"]))
-    expect ran.stdout.lines()[0].ends_with(`"id":"b","reason":"\"SOREN\" clashes with an award"}`)
-    expect decisions(ran.stdout).sorted() == ["c=Soren", "d=Lodz"]
-
-    listed = run_command(list_command)
-    expect listed == CommandResult {
-      stdout: register("echo approved #1", "Søren")
-        + register("echo approved #3", "Nооr")
-        + register("a", "Łódź")
-        + register("c", "Soren")
-        + register("d", "Lodz"),
-    }
-
-    write_file("rules", rules_file)
-    moved = run_command(command.replace("--desk desk", "--desk new"), input: listed.stdout)
-    expect moved.exit_code == 0 and run_command("--desk new --list") == listed
   })
 }
 
@@ -885,15 +701,6 @@ test "an added name gets its own review, and the running ones carry on" with sce
 
     wait(20s)
     expect decisions(worker.stdout()) == ["amal 30=Noor", "badr 25=Oasis"]
-  })
-}
-
-test "an old desk checks an added name under its own matching" with scenarios {
-  with_tool(() => {
-    save_old_desk()
-    input = apply("a", ["Royal"]) + add_name("a", "SOREN") + add_name("a", "ΟΚ Trading")
-    expect decisions(run_command(command, input: input).stdout) == ["a=ΟΚ Trading"]
-    expect decisions(run_command(command, input: status("a")).stdout) == ["a=ΟΚ Trading"]
   })
 }
 
