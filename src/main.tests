@@ -10,8 +10,8 @@ import ./end_to_end/saved_desks {
   save_old_desk, save_records, save_round, saved_records, setup_record, shadowed_spellings,
 }
 import ./end_to_end/tool {
-  apply_in_turn, command, decisions, expect_notices, lines, list_command, rules_file, shell_command,
-  with_tool,
+  al_and_llc_ignored, apply_in_turn, command, decisions, expect_notices, lines, list_command,
+  rules_file, shell_command, with_tool,
 }
 import ./requests { add_name, apply, register, release, status, withdraw_name }
 
@@ -93,237 +93,11 @@ test "rules that are refused leave no desk behind" with scenarios {
   })
 }
 
-test "a list ignores the rules, the reviewer and its input" with scenarios {
-  with_tool(() => {
-    _ = run_command(command, input: apply("a", ["Noor"]) + register("b", "Oasis"))
-    options = each("", " --rules nowhere --reviewer nowhere", " --rules rules")
-    write_file("rules", "[")
-    listing = start_command(list_command + options)
-    listing.type_text(release("a"))
-    expect listing.wait_for_exit(1s) == 0
-    expect listing.stdout() == register("a", "Noor") + register("b", "Oasis")
-  })
-}
-
 test "only a list does without the rules and the reviewer" with scenarios {
   with_tool(() => {
     (given, missing) = each(("--reviewer review", "--rules"), ("--rules rules", "--reviewer"))
     expect run_command("--desk desk {given}")
       == CommandResult { exit_code: 2, stderr: "name-awards: {missing} is needed (see --help)\n" }
-  })
-}
-
-test "a list ends with 3 if anyone waits, and leaves owed notices to the next worker"
-    with scenarios {
-  with_tool(() => {
-    save_round(
-      [a_applies, a_is_approved, `{"request":{"type":"apply","id":"b","names":["Dune"]}}`],
-      [a_wins],
-    )
-    before = saved_records()
-    listed = run_command(list_command)
-    expect listed.exit_code == 3 and listed.stdout == register("a", "Noor")
-    expect saved_records() == before
-    expect decisions(run_command(command).stdout) == ["a=Noor", "b=Dune"]
-    expect run_command(list_command)
-      == CommandResult { stdout: register("a", "Noor") + register("b", "Dune") }
-  })
-}
-
-test "with no desk, a list ends with 2 and starts none" with scenarios {
-  with_tool(() => {
-    no_desk = CommandResult {
-      exit_code: 2,
-      stderr: "name-awards: there's no desk in that folder\n",
-    }
-
-    expect run_command(list_command) == no_desk
-    main_host().run_function(() => { expect not io.exists("desk") })
-
-    main_host().run_function(() => io.make_folders("desk"))
-    expect run_command(list_command) == no_desk
-    main_host().run_function(() => { expect io.list_names("desk").is_empty() })
-
-    for name in ["desk/journal.0", "desk/journal.1"] { write_file(name, "") }
-    expect run_command(list_command) == no_desk and read_file("desk/journal.0") == ""
-
-    save_records([])  // A first run may stop before it saves anything.
-    expect run_command(list_command) == no_desk and saved_records().is_empty()
-
-    expect run_command(command).exit_code == 0 and run_command(list_command) == CommandResult {}
-  })
-}
-
-fn expect_no_list() {
-  listed = run_command(list_command)
-  expect listed.exit_code == 1 and listed.stdout == ""
-}
-
-test "a desk that's in use isn't listed" with scenarios {
-  with_tool(() => {
-    worker = start_command(command)
-    worker.type_text(register("a", "Noor"))
-    wait(1s)
-    expect_no_list()
-    worker.close_input()
-    expect worker.wait_for_exit(1s) == 0
-    expect run_command(list_command) == CommandResult { stdout: register("a", "Noor") }
-  })
-}
-
-test "a damaged desk isn't listed" with scenarios {
-  with_tool(() => {
-    match each(0..5) {
-      0 => save_mismatch(each(Mismatch.all))
-      1 => save_records([setup_record("later")])
-      2 => save_records([`{"changes":{"events":[` + b_applies + `],"decisions":[]}}`])
-      3 => save_records([`{"rules":{"ignored_words":[""]}}`])
-      else => {
-        _ = run_command(command, input: register("a", "Noor"))
-        contents = read_file("desk/journal.0") else panic("a new desk uses its first file")
-        write_file("desk/journal.0", contents.replace("Noor", "Nour"))
-      }
-    }
-
-    expect_no_list()
-  })
-}
-
-test "a registration stops a slow review, and a release doesn't bring it back" with scenarios {
-  with_tool(() => {
-    worker = start_command("{command} --reviews 1")
-    worker.type_text(apply("amal 500", ["Noor"]))
-    wait(10s)
-    worker.type_text(register("L-7", "Nur") + release("L-7") + apply("badr 1", ["Nour"]))
-    worker.close_input()
-    expect worker.wait_for_exit(10s) == 0
-    expect decisions(worker.stdout()) == ["amal 500=", "badr 1=Nour"]
-  })
-}
-
-const al_and_llc_ignored = `{"same_spellings":[["u","oo","ou"]],"ignored_words":["al","llc"]}`
-
-test "registered names are taken until they're released, run after run, and held ones are listed"
-    with scenarios {
-  with_tool(() => {
-    write_file("rules", al_and_llc_ignored)
-    expect_notices(
-      [
-        `{"type":"apply","id":"echo approved #1","names":["Al Nour","Oasis"]}`,
-        `{"type":"register","id":"L-7","name":"Noor LLC"}`,
-        `{"type":"register","id":"L-8","name":"Nur"}`,
-        `{"type":"register","id":"L-9","name":"Ромашка LLC"}`,
-        `{"type":"apply","id":"echo approved #2","names":["Ромашка"]}`,
-      ],
-      [
-        `{"type":"waiting","id":"echo approved #1","name":"Oasis","obstacles":["review"],"passed_over":[{"name":"Al Nour","why":"taken"}]}`,
-        `{"type":"registered","id":"L-7","name":"Noor LLC"}`,
-        `{"type":"registered","id":"L-8","name":"Nur"}`,
-        `{"type":"registered","id":"L-9","name":"Ромашка LLC"}`,
-        `{"type":"unsuccessful","id":"echo approved #2","passed_over":[{"name":"Ромашка","why":"taken"}]}`,
-        `{"type":"awarded","id":"echo approved #1","name":"Oasis","passed_over":[{"name":"Al Nour","why":"taken"}]}`,
-      ],
-    )
-
-    expect_notices(
-      [
-        `{"type":"register","id":"L-10","name":"Al Oasis"}`,
-        `{"type":"register","id":"L-7","name":"Noor"}`,
-        `{"type":"register","id":"echo approved #2","name":"Ромашка"}`,
-        `{"type":"apply","id":"L-8","names":["Nur"]}`,
-        `{"type":"register","id":"L-11","name":"Al LLC"}`,
-        `{"type":"withdraw","id":"L-7"}`,
-        `{"type":"release","id":"echo approved #2"}`,
-        `{"type":"release","id":"L-10"}`,
-        `{"type":"register","id":"L-7","name":"Noor LLC"}`,
-      ],
-      [
-        `{"type":"rejected","line":1,"id":"L-10","reason":"\"Al Oasis\" clashes with an award"}`,
-        `{"type":"rejected","line":2,"id":"L-7","reason":"another application has this id"}`,
-        `{"type":"rejected","line":3,"id":"echo approved #2","reason":"another application has this id"}`,
-        `{"type":"rejected","line":4,"id":"L-8","reason":"another application has this id"}`,
-        `{"type":"rejected","line":5,"id":"L-11","reason":"\"Al LLC\" has no words that count"}`,
-        `{"type":"rejected","line":6,"id":"L-7","reason":"the application is closed"}`,
-        `{"type":"rejected","line":7,"id":"echo approved #2","reason":"this id holds no name"}`,
-        `{"type":"rejected","line":8,"id":"L-10","reason":"no application has this id"}`,
-        `{"type":"registered","id":"L-7","name":"Noor LLC"}`,
-      ],
-    )
-
-    expect run_command(list_command) == CommandResult {
-      stdout: lines([
-        `{"type":"register","id":"echo approved #1","name":"Oasis"}`,
-        `{"type":"register","id":"L-7","name":"Noor LLC"}`,
-        `{"type":"register","id":"L-8","name":"Nur"}`,
-        `{"type":"register","id":"L-9","name":"Ромашка LLC"}`,
-      ]),
-    }
-
-    expect_notices(
-      [
-        `{"type":"release","id":"L-7"}`,
-        `{"type":"apply","id":"echo approved #3","names":["Noor","Dune"]}`,
-        `{"type":"release","id":"L-8"}`,
-        `{"type":"apply","id":"echo approved #4","names":["Nour"]}`,
-      ],
-      [
-        `{"type":"released","id":"L-7","name":"Noor LLC"}`,
-        `{"type":"released","id":"L-8","name":"Nur"}`,
-        `{"type":"waiting","id":"echo approved #3","name":"Dune","obstacles":["review"],"passed_over":[{"name":"Noor","why":"taken"}]}`,
-        `{"type":"waiting","id":"echo approved #4","name":"Nour","obstacles":["review"],"passed_over":[]}`,
-        `{"type":"awarded","id":"echo approved #3","name":"Dune","passed_over":[{"name":"Noor","why":"taken"}]}`,
-        `{"type":"awarded","id":"echo approved #4","name":"Nour","passed_over":[]}`,
-      ],
-    )
-
-    expect_notices(
-      [
-        `{"type":"apply","id":"echo approved #5","names":["Oasis LLC"]}`,
-        `{"type":"release","id":"echo approved #1"}`,
-        `{"type":"apply","id":"echo approved #6","names":["Al Oasis"]}`,
-        `{"type":"apply","id":"echo approved #7","names":["Oasis","Pearl"]}`,
-        `{"type":"release","id":"echo approved #7"}`,
-      ],
-      [
-        `{"type":"rejected","line":5,"id":"echo approved #7","reason":"this id holds no name"}`,
-        `{"type":"released","id":"echo approved #1","name":"Oasis"}`,
-        `{"type":"unsuccessful","id":"echo approved #5","passed_over":[{"name":"Oasis LLC","why":"taken"}]}`,
-        `{"type":"waiting","id":"echo approved #6","name":"Al Oasis","obstacles":["review"],"passed_over":[]}`,
-        `{"type":"waiting","id":"echo approved #7","name":"Oasis","obstacles":["review","earlier_choice"],"passed_over":[]}`,
-        `{"type":"awarded","id":"echo approved #6","name":"Al Oasis","passed_over":[]}`,
-        `{"type":"waiting","id":"echo approved #7","name":"Pearl","obstacles":["review"],"passed_over":[{"name":"Oasis","why":"taken"}]}`,
-        `{"type":"awarded","id":"echo approved #7","name":"Pearl","passed_over":[{"name":"Oasis","why":"taken"}]}`,
-      ],
-    )
-
-    expect_notices(
-      [
-        `{"type":"register","id":"L-7","name":"Noor LLC"}`,
-        `{"type":"apply","id":"echo approved #1","names":["Al Nour","Oasis"]}`,
-        `{"type":"release","id":"L-8"}`,
-        `{"type":"status","id":"echo approved #3"}`,
-        `{"type":"status","id":"L-9"}`,
-        `{"type":"apply","id":"echo approved #8","names":["Nur","Oasis"]}`,
-      ],
-      [
-        `{"type":"released","id":"echo approved #1","name":"Oasis"}`,
-        `{"type":"released","id":"L-7","name":"Noor LLC"}`,
-        `{"type":"released","id":"L-8","name":"Nur"}`,
-        `{"type":"registered","id":"L-9","name":"Ромашка LLC"}`,
-        `{"type":"awarded","id":"echo approved #3","name":"Dune","passed_over":[{"name":"Noor","why":"taken"}]}`,
-        `{"type":"unsuccessful","id":"echo approved #8","passed_over":[{"name":"Nur","why":"taken"},{"name":"Oasis","why":"taken"}]}`,
-      ],
-    )
-
-    expect run_command(list_command) == CommandResult {
-      stdout: lines([
-        `{"type":"register","id":"L-9","name":"Ромашка LLC"}`,
-        `{"type":"register","id":"echo approved #3","name":"Dune"}`,
-        `{"type":"register","id":"echo approved #4","name":"Nour"}`,
-        `{"type":"register","id":"echo approved #6","name":"Al Oasis"}`,
-        `{"type":"register","id":"echo approved #7","name":"Pearl"}`,
-      ]),
-    }
   })
 }
 

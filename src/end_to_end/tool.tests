@@ -8,8 +8,9 @@ import ../main
 import ../messages { Notice }
 import ../requests { apply }
 
-// The machine starts with these in the file "rules".
+// The machine starts with the first of these in the file "rules".
 pub const rules_file = `{"same_spellings": [["u", "oo", "ou"]], "ignored_words": ["llc"]}`
+pub const al_and_llc_ignored = `{"same_spellings":[["u","oo","ou"]],"ignored_words":["al","llc"]}`
 
 pub const command = "--desk desk --rules rules --reviewer review"
 pub const shell_command = "--desk desk --rules rules --reviewer sh --reviews 1"
