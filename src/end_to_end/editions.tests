@@ -2,9 +2,12 @@
 import server/scenarios { CommandResult, power_loss, run_command, write_file }
 import ../requests { add_name, apply, register, release, status }
 import ./saved_desks {
-  a_is_approved, b_applies, b_is_approved, save_old_desk, save_records, saved_records, setup_record,
+  a_is_approved, b_applies, b_is_approved, save_old_desk, save_records, save_second_edition_desk,
+  saved_records, setup_record,
 }
-import ./tool { apply_in_turn, command, decisions, list_command, rules_file, with_tool }
+import ./tool {
+  apply_in_turn, command, decisions, expect_notices, list_command, rules_file, with_tool,
+}
 
 test "a new desk's first record says which matching it was started with" with scenarios {
   with_tool(() => {
@@ -95,6 +98,29 @@ test "an old desk checks an added name under its own matching" with scenarios {
     input = apply("a", ["Royal"]) + add_name("a", "SOREN") + add_name("a", "ΟΚ Trading")
     expect decisions(run_command(command, input: input).stdout) == ["a=ΟΚ Trading"]
     expect decisions(run_command(command, input: status("a")).stdout) == ["a=ΟΚ Trading"]
+  })
+}
+
+test "a second-edition desk is listed, and judges added names as it did" with scenarios {
+  with_tool(() => {
+    save_second_edition_desk()
+    listed = run_command(list_command)
+    expect listed.exit_code == 3
+    expect listed.stdout == register("echo approved #2", "Mohammed Mohammed")
+
+    expect_notices(
+      [
+        `{"type":"add_name","id":"echo approved #1","name":"Mohd Mohammed"}`,
+        `{"type":"add_name","id":"echo approved #1","name":"Mohammed Mohd"}`,
+        `{"type":"withdraw_name","id":"echo approved #1","name":"Pearl"}`,
+      ],
+      [
+        `{"type":"waiting","id":"echo approved #1","name":"Pearl","obstacles":["review_delayed"],"passed_over":[]}`,
+        `{"type":"rejected","line":1,"id":"echo approved #1","reason":"\"Mohd Mohammed\" clashes with an award"}`,
+        `{"type":"waiting","id":"echo approved #1","name":"Mohammed Mohd","obstacles":["review"],"passed_over":[{"name":"Pearl","why":"withdrawn"}]}`,
+        `{"type":"awarded","id":"echo approved #1","name":"Mohammed Mohd","passed_over":[{"name":"Pearl","why":"withdrawn"}]}`,
+      ],
+    )
   })
 }
 

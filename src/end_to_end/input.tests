@@ -8,13 +8,39 @@ import ../clerk { Clerk }
 import ../names { Matcher, Rules }
 import ../requests { add_name, apply, register, release, status, withdraw_name }
 import ./one_at_a_time { Name }
-import ./tool { command, decisions, lines, rules_file, shell_command, with_tool }
+import ./tool { command, decisions, expect_notices, lines, rules_file, shell_command, with_tool }
 
 test "a wrong line is rejected by its number, and the rest go on" with scenarios {
   with_tool(() => {
     ran = run_command(command, input: "\nnonsense\n" + apply("a", ["Noor"]))
     expect ran.stdout.starts_with(`{"type":"rejected","line":2,`)
     expect ran.exit_code == 0 and decisions(ran.stdout) == ["a=Noor"]
+  })
+}
+
+test "rejections come first in a round, and leave their id free" with scenarios {
+  with_tool(() => {
+    write_file("rules", `{}`)
+    expect_notices(
+      [
+        `{"type":"apply","id":" ","names":["Noor"]}`,
+        `{"type":"apply","id":"echo approved #1","names":[]}`,
+        `{"type":"apply","id":"echo approved #1","names":["Noor","Noor"]}`,
+        `{"type":"apply","id":"echo approved #1","names":["Noor","NOOR"]}`,
+        `{"type":"withdraw_name","id":"echo approved #1","name":"noor"}`,
+        `{"type":"withdraw_name","id":"echo approved #1","name":"Noor"}`,
+        `{"type":"status","id":"echo approved #2"}`,
+      ],
+      [
+        `{"type":"rejected","line":1,"id":" ","reason":"the id is blank"}`,
+        `{"type":"rejected","line":2,"id":"echo approved #1","reason":"there are no names"}`,
+        `{"type":"rejected","line":3,"id":"echo approved #1","reason":"a name is listed twice"}`,
+        `{"type":"rejected","line":5,"id":"echo approved #1","reason":"the application doesn't list \"noor\""}`,
+        `{"type":"rejected","line":7,"id":"echo approved #2","reason":"no application has this id"}`,
+        `{"type":"waiting","id":"echo approved #1","name":"NOOR","obstacles":["review"],"passed_over":[{"name":"Noor","why":"withdrawn"}]}`,
+        `{"type":"awarded","id":"echo approved #1","name":"NOOR","passed_over":[{"name":"Noor","why":"withdrawn"}]}`,
+      ],
+    )
   })
 }
 

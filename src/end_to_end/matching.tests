@@ -1,7 +1,7 @@
 // Which names clash on a new desk.
 import server/scenarios { run_command, write_file }
 import ../requests { apply }
-import ./tool { apply_in_turn, command, decisions, expect_notices, with_tool }
+import ./tool { apply_in_turn, command, decisions, expect_notices, shell_command, with_tool }
 
 test "a trademark sign or a stroke through a letter doesn't make a new name" with scenarios {
   with_tool(() => {
@@ -113,6 +113,89 @@ test "punctuation that only an earlier group lists is a gap" with scenarios {
         `{"type":"awarded","id":"echo approved #4","name":"Abdul Rahman","passed_over":[]}`,
         `{"type":"unsuccessful","id":"echo approved #5","passed_over":[{"name":"Abd-al-Rahman","why":"taken"}]}`,
         `{"type":"awarded","id":"echo approved #6","name":"Abd al Rahman","passed_over":[]}`,
+      ],
+    )
+  })
+}
+
+test "under words_in_any_order, the same words clash, and joined ones don't" with scenarios {
+  with_tool(() => {
+    write_file(
+      "rules",
+      `{"same_words":[["international","intl"]],"ignored_words":["the","free zone"],"compare":"words_in_any_order"}`,
+    )
+    expect_notices(
+      [
+        `{"type":"apply","id":"echo approved #1","names":["Gulf Star International"]}`,
+        `{"type":"apply","id":"echo approved #2","names":["The Intl. Star-Gulf Free Zone","Gulf Star Zone"]}`,
+        `{"type":"apply","id":"echo approved #3","names":["Gulfstar International"]}`,
+      ],
+      [
+        `{"type":"waiting","id":"echo approved #1","name":"Gulf Star International","obstacles":["review"],"passed_over":[]}`,
+        `{"type":"waiting","id":"echo approved #2","name":"The Intl. Star-Gulf Free Zone","obstacles":["review","earlier_choice"],"passed_over":[]}`,
+        `{"type":"waiting","id":"echo approved #3","name":"Gulfstar International","obstacles":["review"],"passed_over":[]}`,
+        `{"type":"awarded","id":"echo approved #1","name":"Gulf Star International","passed_over":[]}`,
+        `{"type":"waiting","id":"echo approved #2","name":"Gulf Star Zone","obstacles":["review"],"passed_over":[{"name":"The Intl. Star-Gulf Free Zone","why":"taken"}]}`,
+        `{"type":"awarded","id":"echo approved #2","name":"Gulf Star Zone","passed_over":[{"name":"The Intl. Star-Gulf Free Zone","why":"taken"}]}`,
+        `{"type":"awarded","id":"echo approved #3","name":"Gulfstar International","passed_over":[]}`,
+      ],
+    )
+  })
+}
+
+test "under letters, gaps don't count but order does, and the desk keeps that" with scenarios {
+  with_tool(() => {
+    write_file("rules", `{"same_spellings":[["m","mm"]],"compare":"letters"}`)
+    expect_notices(
+      [
+        `{"type":"apply","id":"echo approved #1","names":["Gulf Star"]}`,
+        `{"type":"apply","id":"echo approved #2","names":["Gulfstar","Star Gulf"]}`,
+        `{"type":"apply","id":"echo approved #3","names":["Dream Maker"]}`,
+        `{"type":"apply","id":"echo approved #4","names":["Dreammaker"]}`,
+      ],
+      [
+        `{"type":"waiting","id":"echo approved #1","name":"Gulf Star","obstacles":["review"],"passed_over":[]}`,
+        `{"type":"waiting","id":"echo approved #2","name":"Gulfstar","obstacles":["review","earlier_choice"],"passed_over":[]}`,
+        `{"type":"waiting","id":"echo approved #3","name":"Dream Maker","obstacles":["review"],"passed_over":[]}`,
+        `{"type":"waiting","id":"echo approved #4","name":"Dreammaker","obstacles":["review"],"passed_over":[]}`,
+        `{"type":"awarded","id":"echo approved #1","name":"Gulf Star","passed_over":[]}`,
+        `{"type":"waiting","id":"echo approved #2","name":"Star Gulf","obstacles":["review"],"passed_over":[{"name":"Gulfstar","why":"taken"}]}`,
+        `{"type":"awarded","id":"echo approved #2","name":"Star Gulf","passed_over":[{"name":"Gulfstar","why":"taken"}]}`,
+        `{"type":"awarded","id":"echo approved #3","name":"Dream Maker","passed_over":[]}`,
+        `{"type":"awarded","id":"echo approved #4","name":"Dreammaker","passed_over":[]}`,
+      ],
+    )
+
+    write_file("rules", `{"same_spellings":[["m","mm"]],"compare":"words_in_order"}`)
+    ran = run_command(shell_command, input: apply("echo approved #5", ["Oasis"]))
+    expect ran.exit_code == 2 and ran.stdout == "" and ran.stderr.contains("other rules")
+  })
+}
+
+test "a later group of spellings sees only the gaps that earlier ones have left" with scenarios {
+  with_tool(() => {
+    write_file("rules", `{"same_spellings":[[""," al "],[" "," el "],[" mohammed "," mohd "]]}`)
+    expect_notices(
+      [
+        `{"type":"apply","id":"echo approved #1","names":["Al Mohammed"]}`,
+        `{"type":"apply","id":"echo approved #2","names":["Al Mohd"]}`,
+        `{"type":"apply","id":"echo approved #3","names":["Noor Al Star"]}`,
+        `{"type":"apply","id":"echo approved #4","names":["Noorstar","Oasis El Mohammed"]}`,
+        `{"type":"apply","id":"echo approved #5","names":["Oasis El Mohd"]}`,
+      ],
+      [
+        `{"type":"waiting","id":"echo approved #1","name":"Al Mohammed","obstacles":["review"],"passed_over":[]}`,
+        `{"type":"waiting","id":"echo approved #2","name":"Al Mohd","obstacles":["review"],"passed_over":[]}`,
+        `{"type":"waiting","id":"echo approved #3","name":"Noor Al Star","obstacles":["review"],"passed_over":[]}`,
+        `{"type":"waiting","id":"echo approved #4","name":"Noorstar","obstacles":["review","earlier_choice"],"passed_over":[]}`,
+        `{"type":"waiting","id":"echo approved #5","name":"Oasis El Mohd","obstacles":["review","earlier_fallback"],"passed_over":[]}`,
+        `{"type":"awarded","id":"echo approved #1","name":"Al Mohammed","passed_over":[]}`,
+        `{"type":"awarded","id":"echo approved #2","name":"Al Mohd","passed_over":[]}`,
+        `{"type":"awarded","id":"echo approved #3","name":"Noor Al Star","passed_over":[]}`,
+        `{"type":"waiting","id":"echo approved #4","name":"Oasis El Mohammed","obstacles":["review"],"passed_over":[{"name":"Noorstar","why":"taken"}]}`,
+        `{"type":"waiting","id":"echo approved #5","name":"Oasis El Mohd","obstacles":["review","earlier_choice"],"passed_over":[]}`,
+        `{"type":"awarded","id":"echo approved #4","name":"Oasis El Mohammed","passed_over":[{"name":"Noorstar","why":"taken"}]}`,
+        `{"type":"unsuccessful","id":"echo approved #5","passed_over":[{"name":"Oasis El Mohd","why":"taken"}]}`,
       ],
     )
   })

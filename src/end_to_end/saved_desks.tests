@@ -2,7 +2,7 @@
 import server/scenarios { main_host, write_file }
 import server/wal
 import ../names { newest_edition }
-import ./tool { decisions, rules_file }
+import ./tool { rules_file }
 
 pub fn save_records(records: [Text]) {
   main_host().run_function(() => {
@@ -88,8 +88,26 @@ const old_journal = [
   `1152045541 =886`,
 ]
 
-pub fn save_old_desk() {
-  write_file("rules", shadowed_spellings)
-  write_file("desk/journal.0", old_journal.map(record => "\n{record}\n").join(""))
+pub fn save_old_desk() { save_files(shadowed_spellings, old_journal) }
+
+// What a worker of the second edition saved, once it had awarded "Mohammed Mohammed" to the second
+// applicant while the review of the first one's "Pearl" was delayed.
+const second_edition_journal = [
+  `2184213496 1 `,
+  `1396284811 15 {"setup":{"rules":{"same_spellings":[[" mohammed "," mohd "]],"same_words":[],"ignored_words":[],"compare":"words_in_order"},"edition":"second"}}`,
+  `3713002667 176 {"changes":{"events":[{"request":{"type":"apply","id":"echo approved #1","names":["Pearl"]}},{"request":{"type":"apply","id":"echo approved #2","names":["Mohammed Mohammed"]}}],"decisions":[]}}`,
+  `4205744257 386 {"changes":{"events":[{"verdict":[{"position":0,"rank":0},"no_answer"]}],"decisions":[]}}`,
+  `1049257833 492 {"changes":{"events":[{"verdict":[{"position":1,"rank":0},"approved"]}],"decisions":[{"position":1,"outcome":{"awarded":0}}]}}`,
+  `834396853 635 "all_sent"`,
+  `2371612502 =661`,
+]
+
+pub fn save_second_edition_desk() {
+  save_files(`{"same_spellings":[[" mohammed "," mohd "]]}`, second_edition_journal)
+}
+
+fn save_files(rules: Str, journal: [Str]) {
+  write_file("rules", rules)
+  write_file("desk/journal.0", journal.map(record => "\n{record}\n").join(""))
   write_file("desk/journal.1", "\n{"-".repeat(62)}\n")
 }
