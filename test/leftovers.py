@@ -56,6 +56,16 @@ def check_late_output():
     ]
 
 
+def check_leftover_gets_its_time():
+    """The first try runs out of time. The retry's verdict comes 1.5 s after the reviewer's exit."""
+    id = "test -e once || { touch once; sleep 30; }; (sleep 1.5; echo approved) &"
+    assert notices(command("sh", "--reviews", "1", "--timeout", "2s"), apply(id, "Noor")) == [
+        waiting(id, "Noor"),
+        waiting(id, "Noor", ["review_delayed"]),
+        awarded(id, "Noor"),
+    ]
+
+
 def check_endless_leftover():
     a, b = "sleep 30 & echo approved", "echo approved #2"
     taken = [{"name": "Noor", "why": "taken"}]
@@ -152,8 +162,10 @@ def check_output_held_by_another_process():
     review = "echo $$ > new; mv new pid; until [ -e held ]; do sleep 0.01; done; echo approved"
     send(worker, apply(review, "Noor"))
     wait_for_file("pid")
+    began = time.monotonic()
     with open("pid") as pid, open(f"/proc/{int(pid.read())}/fd/1", "w"), open("held", "w"):
         assert '"awarded"' in worker.communicate(timeout=20)[0]
+    assert time.monotonic() - began > 1.9
 
 
 def check_no_wait_without_leftovers():
@@ -164,6 +176,7 @@ def check_no_wait_without_leftovers():
 
 check_logging_reviewer()
 check_late_output()
+check_leftover_gets_its_time()
 check_endless_leftover()
 
 # The shorter time limit comes before the 2 seconds are up.
