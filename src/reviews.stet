@@ -24,11 +24,17 @@ const grace = 2s           // Between SIGTERM and SIGKILL.
 const time_to_finish = 2s  // For whatever a reviewer has started, once it has exited itself.
 const max_answer_bytes = 64 << 10
 
-data Attempt {
-  applicant: Text,
-  deadline: MonotonicTime?,  // It's none once the review is being ended.
-  answer: List<u8> = [],
-  is_stopped: Bool = false,
+data Attempt { applicant: Text, stage: Stage, answer: List<u8> = [] }
+
+// A review keeps its slot at every stage, until its processes have gone and it's collected.
+type Stage =
+  | in_time(deadline: MonotonicTime)
+  | out_of_time          // It's being ended. Its answer counts if the reviewer had already exited.
+  | stopped(StopReason)  // It's being ended, and its answer doesn't count.
+
+table StopReason | problem: LogLine {
+  unwanted       | "was no longer needed"
+  long_answer    | "printed too much"
 }
 
 data Setback { failures: Int, retry_at: MonotonicTime }
@@ -52,7 +58,7 @@ pub fn Reviews.new(take options: Options) -> Reviews {
 pub fn Reviews.want(edit self, reviews: [ChoiceId]) {
   wanted = Set.of(reviews.sorted_by(id => @failures(id) / patience))
   for id in @running.keys() {
-    if not wanted.has(id) { @stop(id) }
+    if not wanted.has(id) { @stop(id, :unwanted) }
   }
 
   @setbacks.retain((id, _) => wanted.has(id))
@@ -65,15 +71,18 @@ pub fn Reviews.fill_slots(edit self, state: Desk) {
   while @has_free_slot() and @next_due() is some(id) { @start(id, state) }
 }
 
+// Begins to end the reviews that have reached their time limit. `collect` returns them later.
+pub fn Reviews.enforce_time_limit(edit self) {
+  now = Clock.monotonic()
+  for id in @running.keys() {
+    if @running[id].deadline() is some(deadline) and deadline <= now { @time_out(id) }
+  }
+}
+
 // Waits until a reviewer does something or runs out of time, or a retry can start. Canceling it
 // loses nothing.
 pub fn Reviews.wait(edit self) {
-  now = Clock.monotonic()
-  for id in @running.keys() {
-    if @running[id].deadline is some(deadline) and deadline <= now { @time_out(id) }
-  }
-
-  deadlines = @running.filter_map((_, attempt) => attempt.deadline)
+  deadlines = @running.filter_map((_, attempt) => attempt.deadline())
   tasks.limit_waits(time_to_first(deadlines + @retry_times()), () => @commands.wait())
 }
 
@@ -131,6 +140,10 @@ fn Reviews.retry_times(self) -> List<MonotonicTime> {
   @setbacks.filter_map((id, setback) => if @running.has(id) { none } else { setback.retry_at })
 }
 
+fn Attempt.deadline(self) -> MonotonicTime? {
+  if @stage is :in_time(deadline) { deadline } else { none }
+}
+
 fn time_to_first(times: [MonotonicTime]) -> Duration {
   max((times.min() else return forever) - Clock.monotonic(), 0s)
 }
@@ -174,7 +187,7 @@ fn Reviews.start(edit self, id: ChoiceId, state: Desk) {
   @commands.close(id)
   @running[id] = Attempt {
     applicant: application.id,
-    deadline: Clock.monotonic() + @options.time_limit,
+    stage: :in_time(Clock.monotonic() + @options.time_limit),
   }
 }
 
@@ -186,15 +199,16 @@ fn is_lack_of_room(cause: system.FsError) -> Bool {
   cause.is_transient() or FileInfo.take_cause(cause)?.name() == "ENOMEM"
 }
 
-fn Reviews.stop(edit self, id: ChoiceId) {
-  @running[id].deadline = none
-  if not replace(edit @running[id].is_stopped, true) { @commands.stop(id) }
+fn Reviews.stop(edit self, id: ChoiceId, reason: StopReason) {
+  if @running[id].stage is :stopped(_) { return }
+  @running[id].stage = :stopped(reason)
+  @commands.stop(id)
 }
 
 // `Children` would report a time-out even if the reviewer had exited in time. So in that case just
 // what it left behind is killed, and the review ends with the reviewer's own exit code.
 fn Reviews.time_out(edit self, id: ChoiceId) {
-  @running[id].deadline = none
+  @running[id].stage = :out_of_time
   child = @commands.child(id) else return
   if is_running(child) or Exec.signal(child, :kill, group: true) is not :done {
     @commands.set_time_limit(id, 0s)
@@ -208,27 +222,30 @@ fn is_running(reviewer: exec.ChildId) -> Bool {
 }
 
 fn Reviews.add_output(edit self, id: ChoiceId, bytes: [u8]) {
-  if @running[id].answer.size + bytes.size > max_answer_bytes { return @stop(id) }
+  if @running[id].answer.size + bytes.size > max_answer_bytes { return @stop(id, :long_answer) }
   @running[id].answer.extend(bytes)
 }
 
 fn Reviews.conclude(edit self, id: ChoiceId, attempt: Attempt, status: exec.ExitStatus) -> Verdict {
   // A reviewer that fails or is stopped gives no verdict, whatever it printed.
-  claim result is :no_answer or (status is :exited(0) and not attempt.is_stopped)
+  claim result is :no_answer or (status is :exited(0) and attempt.stage is not :stopped(_))
   claim (result is :approved)
     == (status is :exited(0)
-      and not attempt.is_stopped
+      and attempt.stage is not :stopped(_)
       and attempt.answer.utf8_lossy().trim() == "approved")
 
   problem: LogLine = match status {
-    :exited(0) if not attempt.is_stopped => {
+    // Stopping a review makes it `:canceled`, unless it had just ended by itself.
+    :canceled | :exited(0) if attempt.stage is :stopped(reason) => reason.problem
+    :exited(0) => {
       if read_verdict(attempt.answer) is some(verdict) { return verdict }
       "printed no verdict"
     }
-    :exited(0) | :too_large | :canceled => "printed too much"
     :exited(code) => "exited with {code}"
     :killed(signal) => "was killed by signal {signal}"
     :timed_out => "took too long"
+    :too_large => "printed too much"
+    :canceled => "was stopped"
     :needs_terminal => "needed the terminal"
     :not_runnable => "didn't start"
     :failed(cause) => "didn't start ({cause})"

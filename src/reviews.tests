@@ -24,6 +24,7 @@ fn wanting(count: Size, at_once: Size) -> Reviews {
 fn Reviews.next_verdicts(edit self) -> List<Verdict> {
   loop {
     @fill_slots(desk_with(["a", "b", "c"]))
+    @enforce_time_limit()
     @wait()
     verdicts = @collect()
     if not verdicts.is_empty() { return verdicts.map(((_, verdict)) => verdict) }
@@ -91,6 +92,16 @@ test "an answer may be 64 KB long, and no more" {
   Exec.register("review", answers("approved".pad_end(size)))
   var reviews = wanting(1, at_once: 1)
   expect reviews.next_verdicts() == [verdict]
+}
+
+test "a reviewer that prints too much is logged as such, whether or not it exits by itself" {
+  Exec.register("review", Script {
+    steps: [:read_to_end, :stdout("approved".pad_end(65_537)), :sleep(each(0s, 24h))],
+  })
+
+  var reviews = wanting(1, at_once: 1)
+  expect reviews.next_verdicts() == [:no_answer]
+  expect Log.lines == [`"0": the reviewer printed too much, so it will be asked again`]
 }
 
 test "a start that fails for a passing reason is tried again" {

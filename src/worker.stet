@@ -101,6 +101,7 @@ fn Worker.take_in_news(edit self) -> Bool {
   claim if succeeds and @is_input_a_file { not @is_input_open }
 
   @reviews.fill_slots(@clerk.state)
+  @reviews.enforce_time_limit()
   is_input_open = @is_input_open
   (_, input) = tasks.race(() => @reviews.wait(), () => next_input(is_input_open))
   verdicts = @reviews.collect()
