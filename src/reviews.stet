@@ -20,9 +20,17 @@ const patience = 5
 
 const first_retry_delay = 1s
 const longest_retry_delay = 5m
-const grace = 2s           // Between SIGTERM and SIGKILL.
-const time_to_finish = 2s  // For whatever a reviewer has started, once it has exited itself.
 const max_answer_bytes = 64 << 10
+
+// Between SIGTERM and SIGKILL.
+const grace = 2s
+
+// For whatever a reviewer has started, once it has exited itself.
+const time_to_finish = 2s
+
+// For a process that the reviewer didn't start, such as a shared ssh connection, which could hold
+// its output open for good.
+const time_to_close_output = 2s
 
 data Attempt { applicant: Text, stage: Stage, answer: List<u8> = [] }
 
@@ -51,7 +59,8 @@ pub type Reviews {
   claim if @is_out_of_room { not @running.is_empty() }
 
 pub fn Reviews.new(take options: Options) -> Reviews {
-  Reviews { options, commands: children.Children<ChoiceId>.new(0) }
+  // A child's first `send` is accepted whatever the limit, and a reviewer is sent just one.
+  Reviews { options, commands: children.Children<ChoiceId>.new(max_queued_bytes: 0) }
 }
 
 // Replaces the list of reviews to do, and stops any that can no longer matter.
@@ -154,41 +163,51 @@ fn Reviews.start(edit self, id: ChoiceId, state: Desk) {
     to == id and question == question_for(state.applications[id.position], id.rank)
   }
 
-  settings = exec.Start {
+  started = start_reviewer(@options.program)
+  if started is :failed(cause) and is_lack_of_room(cause) and @has_live_child() {
+    @is_out_of_room = true
+    return
+  }
+
+  check_can_run(started)
+  @watch(id, started, applicant: state.applications[id.position].id)
+  @ask(id, state.applications[id.position])
+}
+
+fn start_reviewer(program: Setting) -> exec.StartResult {
+  exec.start("{program}", exec.Start {
     input: :pipe,
     output: :pipe,
     error: :inherit,
     group: :tree(time_to_finish),    // Stopping a script also stops whatever it started.
     input_permit: exec.any_input(),  // The reviewer reads a name as data.
-  }
+  })
+}
 
-  started = exec.start("{@options.program}", settings)
+// Fails if trying again wouldn't help. Any other failure to start is collected as no answer.
+fn check_can_run(started: exec.StartResult) {
   match started {
-    :failed(cause) if is_lack_of_room(cause) and @has_live_child() => {
-      @is_out_of_room = true
-      return
-    }
     :not_runnable | :failed(:denied) => fail CannotRun { reason: "it can't be run" }
     :failed(:missing) => fail CannotRun { reason: "it's missing" }
-    // Any other failure that may pass is treated as no answer.
     :started(_) | :failed(:other | :canceled) => {}
     :failed(cause) => if not cause.is_transient() { fail CannotRun { reason: "{cause}" } }
   }
+}
 
-  // `time_out` keeps the time limit. A process that the reviewer didn't start, such as a shared ssh
-  // connection, may hold its output open for good.
-  if not @commands.add(id, started, stop: exec.StopOptions { grace, read_after: time_to_finish }) {
+// Gives the review a slot. `Children` isn't given the time limit, for the reason at `time_out`.
+fn Reviews.watch(edit self, id: ChoiceId, take started: exec.StartResult, applicant: Str) {
+  stop = exec.StopOptions { grace, read_after: time_to_close_output }
+  if not @commands.add(id, started, stop: stop) {
     panic("a review is never started while it's running")
   }
 
+  @running[id] = Attempt { applicant, stage: :in_time(Clock.monotonic() + @options.time_limit) }
+}
+
+fn Reviews.ask(edit self, id: ChoiceId, application: Application) {
   // If the reviewer has already gone, its exit says what became of the review.
-  application = state.applications[id.position]
   _ = @commands.send(id, "{application.choices[id.rank].name}\n{application.id}\n")
   @commands.close(id)
-  @running[id] = Attempt {
-    applicant: application.id,
-    stage: :in_time(Clock.monotonic() + @options.time_limit),
-  }
 }
 
 // A review that failed to start is in `running` too, until it's collected.
