@@ -1,5 +1,6 @@
 import random { Rng }
 import unicode
+import ./editions { Edition }
 import ./plain_clerk { PlainClerk, all_names }
 import ./requests { add_name, release }
 
@@ -123,9 +124,9 @@ test "a wrong request is rejected, and changes nothing" {
 }
 
 // Every edition after the first, so that a new one is tried as soon as it's added.
-const alphabet_checking_editions = names.Edition.all.filter(edition => edition != :first)
+const alphabet_checking_editions = Edition.all.filter(edition => edition != :first)
 
-fn rejection(edition: names.Edition, choices: [Text]) -> Text? {
+fn rejection(edition: Edition, choices: [Text]) -> Text? {
   var clerk = Clerk(Matcher(rules, edition))
   _ = clerk.carry_out(:apply(Form { id: "a", names: choices })) catch e { return e.reason }
   none
@@ -290,7 +291,7 @@ test "a registration takes a name from those who applied earlier, even as it's a
 }
 
 test "a registration may be repeated, clash with another or mix alphabets" {
-  var clerk = Clerk(Matcher(rules, each(names.Edition.all)))
+  var clerk = Clerk(Matcher(rules, each(Edition.all)))
   _ = clerk.ask(noor)
   line = each(
     noor,

@@ -7,7 +7,7 @@ import random { Rng }
 import sha256 { Sha256 }
 import ./clerk { Clerk }
 import ./messages { Form, Request }
-import ./names { Comparison, Edition, Matcher, Rules }
+import ./names { Comparison, Matcher, Rules }
 
 fn short_hex(hash: Sha256) -> Text { codec.hex(hash.digest()[..8]) }
 

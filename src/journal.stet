@@ -4,7 +4,8 @@ import io
 import json { Json }
 import server/wal
 import ./clerk { Changes, Clerk }
-import ./names { Edition, Matcher, Rules, newest_edition }
+import ./editions { Edition, newest_edition }
+import ./names { Matcher, Rules }
 
 data Setup { rules: Rules, edition: Edition }
 

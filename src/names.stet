@@ -1,6 +1,7 @@
 // When two company names clash. Each name is reduced to a key, and names with the same key clash.
 import json { Json }
 import unicode
+import ./editions { Edition, newest_edition }
 
 // The rules as the desk supplies them. README.md describes each field.
 pub data Rules {
@@ -13,16 +14,6 @@ pub data Rules {
 pub type Comparison = words_in_order | words_in_any_order | letters
 
 pub Rules is Json
-
-// The part of matching that's built into the worker. A desk keeps the edition that it was started
-// with, so any change to which names clash, or to which names or rules are accepted, needs a new
-// one.
-pub type Edition =
-  | first
-  | second  // Adds look-alikes, and refuses mixed alphabets and spellings that are kept apart.
-  | third   // Spellings share a gap, and listed punctuation is a gap again after its last group.
-
-pub const newest_edition = Edition.third
 
 // A rule that can't be followed as it's written. Each case holds the entry that's at fault.
 pub type BadRule = in_two_groups(Text) | not_one_word(Text) | empty(Text) | kept_apart(Text)
@@ -49,7 +40,7 @@ pub type Matcher {
 }
 
 pub fn Matcher.new(rules: Rules, edition: Edition = newest_edition) -> Matcher {
-  // On a new desk, the spellings of a group are the same name.
+  // From the second edition on, the spellings of a group are the same name.
   claim if succeeds and edition is not :first {
     every group in rules.same_spellings {
       every spelling in group { result.key(spelling) == result.key(group[0]) }
@@ -69,7 +60,7 @@ pub fn Matcher.new(rules: Rules, edition: Edition = newest_edition) -> Matcher {
     matcher.ignored.add(phrase)
   }
 
-  if edition is not :first { matcher.check_spellings(rules.same_spellings) }
+  if edition.has(:checked_spellings) { matcher.check_spellings(rules.same_spellings) }
   matcher
 }
 
@@ -86,7 +77,7 @@ pub fn Matcher.key(self, name: Str) -> Text? {
 
 // Such a name could pass for another, as "Nооr" does with a Cyrillic "о".
 pub fn Matcher.mixes_alphabets(self, name: Str) -> Bool {
-  if @edition is :first { return false }
+  if not @edition.has(:checked_alphabets) { return false }
   scripts = fold(name, @edition).filter(unicode.is_letter).map(unicode.script)
   scripts.has(:latin) and (scripts.has(:cyrillic) or scripts.has(:greek))
 }
@@ -94,7 +85,7 @@ pub fn Matcher.mixes_alphabets(self, name: Str) -> Bool {
 fn Matcher.add_spellings(edit self, group: [Text]) {
   // An empty group is kept too, since `last_listed` counts it.
   var replacement = Replacement { standard: @respell(group.first() else "") }
-  if @edition is not :first | :second { replacement.gap = ' ' }
+  if @edition.has(:shared_gaps) { replacement.gap = ' ' }
   for at, entry in group {
     spelling = @respell(entry)
     if not spelling.is_empty() {
@@ -179,7 +170,8 @@ fn Matcher.with_plain_gaps(self, chars: [Char], next_group: Int) -> List<Char> {
 
 // Whether this group sees the punctuation as it's written, and not as a gap.
 fn Matcher.is_literal(self, punctuation: Char, group: Int) -> Bool {
-  @last_listed.get(punctuation) is some(last) and (group <= last or @edition is :first | :second)
+  last = @last_listed.get(punctuation) else return false
+  group <= last or not @edition.has(:punctuation_as_later_gap)
 }
 
 // Removes the differences that never count: case, accents, invisible characters, presentation
@@ -198,7 +190,7 @@ fn fold(text: Str, edition: Edition) -> List<Char> {
   }
 
   folded += decompose(visible)
-  if edition is :first { folded } else { folded.map(usual_letter) }
+  if edition.has(:look_alikes) { folded.map(usual_letter) } else { folded }
 }
 
 // Unicode keeps these letters apart, but a reader doesn't.
@@ -229,7 +221,7 @@ fn is_lone_accent(char: Char) -> Bool {
 
 // These are kept as symbols, as ® is. Unicode takes them for the letters TM and SM.
 fn is_trademark_sign(char: Char, edition: Edition) -> Bool {
-  edition is not :first and char is '™' | '℠'
+  edition.has(:trademark_symbols) and char is '™' | '℠'
 }
 
 fn plain_form(char: Char) -> Char {

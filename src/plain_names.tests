@@ -1,6 +1,7 @@
-// A plain version of README.md's rules for names, written from that page. It shares nothing with
-// names.stet, and knows no Unicode but the characters below.
-import ./names { Edition, Rules }
+// A plain version of README.md's rules for names, written from that page. It shares only types
+// with the real one, and knows no Unicode but the characters below.
+import ./editions { Edition }
+import ./names { Rules }
 
 // Each character that drawn names are made of, and what's left of it once the differences that
 // never count are gone. `as_read` has the differences between editions.

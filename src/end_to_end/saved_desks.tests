@@ -1,7 +1,7 @@
 // Helpers that write a journal by hand, as an earlier run or an older worker left it, or read one.
 import server/scenarios { main_host, write_file }
 import server/wal
-import ../names { newest_edition }
+import ../editions { newest_edition }
 import ./tool { rules_file }
 
 pub fn save_records(records: [Text]) {
