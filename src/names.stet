@@ -3,6 +3,7 @@
 import json { Json }
 import ./characters { fold, has_mixed_alphabets, is_in_word }
 import ./editions { Edition, newest_edition }
+import ./replacement { Replacement }
 
 // The rules as the desk supplies them. README.md describes each field.
 pub data Rules {
@@ -36,7 +37,7 @@ pub type Matcher {
   last_listed: Map<Char, Size> = Map(),  // The last group of `same_spellings` with each character.
   spellings: List<Replacement<Char>> = [],
   words: Map<Text, Text> = Map(),
-  ignored: Replacement<Text> = Replacement { standard: [] },
+  ignored: Replacement<Text> = Replacement([]),
   comparison: Comparison,
 }
 
@@ -81,9 +82,10 @@ pub fn Matcher.mixes_alphabets(self, name: Str) -> Bool {
 }
 
 fn Matcher.add_spellings(edit self, group: [Text]) {
+  shared_gap: Char? = if @edition.has(:shared_gaps) { ' ' } else { none }
+
   // An empty group is kept too, since `last_listed` counts it.
-  var replacement = Replacement { standard: @respell(group.first() else "") }
-  if @edition.has(:shared_gaps) { replacement.gap = ' ' }
+  var replacement = Replacement(@respell(group.first() else ""), shared_gap)
   for at, entry in group {
     spelling = @respell(entry)
     if not spelling.is_empty() {
@@ -170,46 +172,4 @@ fn Matcher.with_plain_gaps(self, chars: [Char], next_group: Int) -> List<Char> {
 fn Matcher.is_literal(self, punctuation: Char, group: Int) -> Bool {
   last = @last_listed.get(punctuation) else return false
   group <= last or not @edition.has(:punctuation_as_later_gap)
-}
-
-// Replaces runs of letters or of words with a standard one. It goes from left to right, and takes
-// the longest run that matches.
-type Replacement<T: Equal + Copy + Owned> {
-  standard: List<T>,
-  longest_first: List<List<T>> = [],
-  gap: T? = none,  // One of these can both end a run and begin the next.
-}
-
-fn Replacement.add(edit self, take run: List<T>) {
-  require not run.is_empty()
-
-  @longest_first.insert(@longest_first.partition_point(other => other.size >= run.size), run)
-}
-
-fn Replacement.apply(self, items: [T]) -> List<T> {
-  var replaced = List<T>(), at = 0
-  while at < items.size {
-    if @longest_at_start(items[at..]) is some(size) {
-      replaced.extend(@standard)
-      at += size
-
-      // A run that's only the gap has nothing left to match.
-      while items[at - 1] == @gap
-          and @longest_at_start(items[at - 1..]) is some(next)
-          and next > 1 {
-        replaced.extend(@standard)
-        at += next - 1
-      }
-    } else {
-      replaced.push(items[at])
-      at += 1
-    }
-  }
-
-  replaced
-}
-
-// The size of the longest run that the items begin with.
-fn Replacement.longest_at_start(self, items: [T]) -> Size? {
-  @longest_first.first_where(run => items.first_items(run.size) == run)?.size
 }
