@@ -297,7 +297,7 @@ fn Clerk.apply(edit self, form: Form) -> Bool {
   claim if not (old @positions).has(form.id) { succeeds == is_acceptable(form, @matcher) }
 
   if @positions.get(form.id) is some(position) {
-    check_is_repeat(@state.applications[position], form.names, is_registration: false)
+    if not is_repeat_of_application(form, @state.applications[position]) { fail id_in_use() }
     return false
   }
 
@@ -321,7 +321,7 @@ fn Clerk.register(edit self, one: OneName) -> Bool {
   }
 
   if @positions.get(one.id) is some(position) {
-    check_is_repeat(@state.applications[position], [one.name], is_registration: true)
+    if not is_repeat_of_registration(one, @state.applications[position]) { fail id_in_use() }
     return false
   }
 
@@ -338,9 +338,7 @@ fn Clerk.add_name(edit self, position: Size, name: Str) -> Bool {
   claim succeeds == is_addable(name, @matcher, old @state.applications, position)
 
   application = @state.applications[position]
-
-  // A registration is closed, whichever name is sent.
-  if application.outcome is :registered { check_open(application) }
+  check_has_list(application)
   if application.choices.any(choice => choice.name == name) { return false }
   check_open(application)
   choice = @choice(name)
@@ -350,17 +348,14 @@ fn Clerk.add_name(edit self, position: Size, name: Str) -> Bool {
   true
 }
 
-fn clash_with_award(name: Str) -> Rejection {
-  Rejection { reason: "{json.quote(name)} clashes with an award" }
+// A repeat has just the names that were first sent, and none that were added.
+fn is_repeat_of_application(form: Form, first: Application) -> Bool {
+  first_choices = first.choices[..first.choices.size - first.added]
+  first.outcome is not :registered and first_choices.map(choice => choice.name) == form.names
 }
 
-// A repeat has just the names that were first sent, and none that were added.
-fn check_is_repeat(first: Application, sent_names: [Text], is_registration: Bool) {
-  first_choices = first.choices[..first.choices.size - first.added]
-  if (first.outcome is :registered) != is_registration
-      or first_choices.map(choice => choice.name) != sent_names {
-    fail Rejection { reason: "another application has this id" }
-  }
+fn is_repeat_of_registration(one: OneName, first: Application) -> Bool {
+  first.outcome is :registered and first.choices[0].name == one.name
 }
 
 fn check_id(id: Str) {
@@ -409,9 +404,7 @@ fn Clerk.withdraw(edit self, position: Size) -> Bool {
 
 fn Clerk.withdraw_name(edit self, position: Size, name: Str) -> Bool {
   application = @state.applications[position]
-
-  // A registration is closed, whichever name is sent.
-  if application.outcome is :registered { check_open(application) }
+  check_has_list(application)
   rank = application.choices.find_where(choice => choice.name == name)
     else fail Rejection { reason: "the application doesn't list {json.quote(name)}" }
   if application.choices[rank].is_ruled_out() { return false }
@@ -430,8 +423,22 @@ fn Clerk.release(edit self, position: Size) -> Bool {
   true
 }
 
+// A closed application still answers a repeat of a change to its list. A registration has no list
+// to change, so it's rejected whichever name is sent.
+fn check_has_list(application: Application) {
+  if application.outcome is :registered { fail closed() }
+}
+
 fn check_open(application: Application) {
-  if application.outcome is not :open { fail Rejection { reason: "the application is closed" } }
+  if application.outcome is not :open { fail closed() }
+}
+
+fn closed() -> Rejection { Rejection { reason: "the application is closed" } }
+
+fn id_in_use() -> Rejection { Rejection { reason: "another application has this id" } }
+
+fn clash_with_award(name: Str) -> Rejection {
+  Rejection { reason: "{json.quote(name)} clashes with an award" }
 }
 
 fn Clerk.notice(self, position: Size) -> Notice {
