@@ -50,16 +50,18 @@ pub fn Journal.open(folder: Path, rules: Rules) -> (Journal, Clerk) {
   // Only a desk with no history is new.
   edition = saved?.edition else if history.is_empty() { newest_edition } else { Edition.first }
   setup = Setup { rules, edition }
-  var journal = Journal { log }, clerk = Clerk(Matcher(rules, edition))
+  matcher = Matcher(rules, edition)
+  var journal = Journal { log }
   if saved is none { journal.append(:setup(setup)) } else if saved != setup { fail RulesChanged {} }
 
-  if not clerk.catch_up(history) { fail DoesNotReplay {} }
+  var clerk = replay(matcher, history)
   if not is_all_sent and history.last() is some(changes) { clerk.repeat_notices(changes) }
   (journal, clerk)
 }
 
-// Returns an up-to-date clerk for a desk that has been started, under the rules that it saved.
-pub fn look_at(folder: Path) -> Clerk {
+// Returns an up-to-date clerk for `--list`, which is given no rules and starts no desk. So it uses
+// the saved rules, and if it can't, the desk is damaged.
+pub fn open_to_list(folder: Path) -> Clerk {
   claim if succeeds {
     Clerk.catch_up returned true and wal.BlockingLog.is_ok returned true
   }
@@ -70,8 +72,13 @@ pub fn look_at(folder: Path) -> Clerk {
   if not is_started(folder) { fail NoDesk {} }
   (_, saved) = open_log(folder)
   setup = saved.setup else fail DoesNotReplay {}
-  var clerk = Clerk(Matcher(setup.rules, setup.edition) catch _ { fail DoesNotReplay {} })
-  if not clerk.catch_up(saved.history) { fail DoesNotReplay {} }
+  matcher = Matcher(setup.rules, setup.edition) catch _ { fail DoesNotReplay {} }
+  replay(matcher, saved.history)
+}
+
+fn replay(take matcher: Matcher, history: [Changes]) -> Clerk {
+  var clerk = Clerk(matcher)
+  if not clerk.catch_up(history) { fail DoesNotReplay {} }
   clerk
 }
 

@@ -15,7 +15,7 @@ import ./worker
 
 // A verdict reaches the desk only from a review, or from the saved history.
 claim never uses Clerk.hear except [worker.run, Clerk.catch_up]
-claim never uses Clerk.catch_up except [Journal.open, journal.look_at]
+claim never uses Clerk.catch_up except [Journal.open, journal.open_to_list]
 
 // Reviews company names concurrently, and awards them as if in arrival order.
 data Options {
@@ -72,7 +72,7 @@ fn list(desk: Path) -> u8 {
   claim never uses Stdin
   claim never uses programs
 
-  clerk = journal.look_at(desk)
+  clerk = journal.open_to_list(desk)
   io.write_stdout(clerk.held_names().map(request => json.encode(request) + "\n").join(""))
   if clerk.is_anyone_waiting() { report(unfinished, "some applicants still wait") } else { 0 }
 }
