@@ -138,15 +138,13 @@ pub fn Clerk.finish_round(edit self) -> Round {
 
   changes = Changes { events: replace(edit @events, []), decisions: @settle() }
   for decision in changes.decisions { @due.add(decision.position) }
-  prove every at, was in old @state.applications {
-    if (old @due).has(at) or @state.applications[at].outcome != was.outcome { @due.has(at) }
-  }
 
   Outlook { waits, reviews } = Outlook.of(@state)
   for position, wait in waits {
     if @told.get(position) != wait { @due.add(position) }
   }
 
+  // Everyone who is owed a notice is now in `due`, and the rest of the round sends one to each.
   prove every at, wait in waits { @told.get(at) == wait or @due.has(at) }
   prove every at, was in old @state.applications {
     if (old @due).has(at) or @state.applications[at].outcome != was.outcome { @due.has(at) }
