@@ -1,10 +1,11 @@
-"""What the Python scripts here share: requests, and desks at which to run the built program."""
+"""What the Python scripts here share: messages, and desks at which to run the built program."""
 import atexit
 import json
 import os
 import pathlib
 import subprocess
 import tempfile
+import time
 
 PROGRAM = os.path.abspath(os.environ["PROGRAM"])
 
@@ -40,6 +41,14 @@ def release(id):
     return {"type": "release", "id": id}
 
 
+def waiting(id, name, obstacles=("review",), passed_over=()):
+    return {"type": "waiting", "id": id, "name": name, "obstacles": [*obstacles], "passed_over": [*passed_over]}
+
+
+def awarded(id, name, passed_over=()):
+    return {"type": "awarded", "id": id, "name": name, "passed_over": [*passed_over]}
+
+
 def encode(messages, ending="\n"):
     """Writes them as the program does, one on each line, with `ending` after the last."""
     lines = [json.dumps(message, separators=(",", ":"), ensure_ascii=False) for message in messages]
@@ -72,9 +81,9 @@ class Desk:
         new.chmod(0o755)
         new.rename(self.folder / "review")
 
-    def start(self, *options, reviewer="./review", **streams):
+    def start(self, *options, reviewer="./review", **settings):
         """Starts a worker, which has pipes for its input and output unless others are given."""
-        return self._start(["--rules", "rules.json", "--reviewer", reviewer, *options], **streams)
+        return self._start(["--rules", "rules.json", "--reviewer", reviewer, *options], **settings)
 
     def run(self, input, *options, exit_code=0, **settings):
         """Runs a worker to its end, and returns its output. Bytes are sent through a pipe."""
@@ -86,9 +95,9 @@ class Desk:
     def list(self, *options, exit_code=0):
         return finish(self._start(["--list", *options]), exit_code)
 
-    def _start(self, options, stdin=subprocess.PIPE, **streams):
+    def _start(self, options, stdin=subprocess.PIPE, **settings):
         command = [PROGRAM, "--desk", "desk", *options]
-        process = subprocess.Popen(command, cwd=self.folder, stdin=stdin, stdout=subprocess.PIPE, **streams)
+        process = subprocess.Popen(command, cwd=self.folder, stdin=stdin, stdout=subprocess.PIPE, **settings)
         atexit.register(process.kill)  # A check that fails leaves nothing running.
         return process
 
@@ -97,3 +106,15 @@ def finish(process, exit_code=0, input=None):
     output, _ = process.communicate(input)
     assert process.returncode == exit_code, (process.args, process.returncode)
     return output
+
+
+def send(worker, *requests):
+    worker.stdin.write(encode(requests))
+    worker.stdin.flush()
+
+
+def wait_until(is_true):
+    give_up_at = time.monotonic() + 20
+    while not is_true():
+        assert time.monotonic() < give_up_at
+        time.sleep(0.01)

@@ -1,54 +1,35 @@
 #!/usr/bin/env python3
 """Gives the built program reviewers that leave other processes running when they exit."""
 import json
-import os
 import random
 import signal
 import subprocess
-import tempfile
 import time
 
-with open("rules.json", "w") as file:
-    file.write("{}")
+from harness import Desk, apply, awarded, decode, encode, send, wait_until, waiting, withdraw
 
 
-def command(reviewer, *options):
-    desk = tempfile.mkdtemp(dir=".")
-    return [os.environ["PROGRAM"], "--desk", desk, "--rules", "rules.json", "--reviewer", reviewer, *options]
+# With a shell as the reviewer, each id is also its review.
+def review_in_turn(requests, *options):
+    return decode(Desk().run(encode(requests), "--reviews", "1", *options, reviewer="sh"))
 
 
-def apply(id, *names):
-    return json.dumps({"type": "apply", "id": id, "names": names}) + "\n"
-
-
-def notices(command, requests):
-    output = subprocess.run(command, input=requests, text=True, stdout=subprocess.PIPE, check=True).stdout
-    return [json.loads(line) for line in output.splitlines()]
+def start_with_bash(desk, *options):
+    return desk.start(*options, reviewer="bash", stderr=subprocess.PIPE)
 
 
 def check_logging_reviewer():
-    with open("review", "w") as file:
-        file.write("#!/bin/bash\nexec > >(tee -a review.log)\nread -r name; read -r id\necho approved\n")
-    os.chmod("review", 0o755)
-    told = notices(command("./review"), "".join(apply(str(n), f"Name {n}") for n in range(100)))
+    review = "exec > >(tee -a review.log)\nread -r name; read -r id\necho approved"
+    desk = Desk(review=review, shell="/bin/bash")
+    told = decode(desk.run(encode(apply(str(n), f"Name {n}") for n in range(100))))
     assert sum(notice["type"] == "awarded" for notice in told) == 100
-    with open("review.log") as log:
-        assert log.read() == "approved\n" * 100
+    assert (desk.folder / "review.log").read_text() == "approved\n" * 100
 
 
-def waiting(id, name, obstacles=("review",), passed_over=()):
-    return {"type": "waiting", "id": id, "name": name, "obstacles": [*obstacles], "passed_over": [*passed_over]}
-
-
-def awarded(id, name, passed_over=()):
-    return {"type": "awarded", "id": id, "name": name, "passed_over": [*passed_over]}
-
-
-# The reviewer is sh, so each id is also its review.
 def check_late_output():
     a, b = "(sleep 0.3; echo approved) &", "printf refused; (sleep 0.3; echo : needs consent) &"
     refusal = {"name": "Royal Falcon", "why": "refused", "reason": "needs consent"}
-    assert notices(command("sh", "--reviews", "1"), apply(a, "Noor") + apply(b, "Royal Falcon")) == [
+    assert review_in_turn([apply(a, "Noor"), apply(b, "Royal Falcon")]) == [
         waiting(a, "Noor"),
         waiting(b, "Royal Falcon"),
         awarded(a, "Noor"),
@@ -59,7 +40,7 @@ def check_late_output():
 def check_leftover_gets_its_time():
     """The first try runs out of time. The retry's verdict comes 1.5 s after the reviewer's exit."""
     id = "test -e once || { touch once; sleep 30; }; (sleep 1.5; echo approved) &"
-    assert notices(command("sh", "--reviews", "1", "--timeout", "2s"), apply(id, "Noor")) == [
+    assert review_in_turn([apply(id, "Noor")], "--timeout", "2s") == [
         waiting(id, "Noor"),
         waiting(id, "Noor", ["review_delayed"]),
         awarded(id, "Noor"),
@@ -69,30 +50,13 @@ def check_leftover_gets_its_time():
 def check_endless_leftover():
     a, b = "sleep 30 & echo approved", "echo approved #2"
     taken = [{"name": "Noor", "why": "taken"}]
-    assert notices(command("sh", "--reviews", "1"), apply(a, "Noor") + apply(b, "Noor", "Oasis")) == [
+    assert review_in_turn([apply(a, "Noor"), apply(b, "Noor", "Oasis")]) == [
         waiting(a, "Noor"),
         waiting(b, "Noor", ["review", "earlier_choice"]),
         awarded(a, "Noor"),
         waiting(b, "Oasis", passed_over=taken),
         awarded(b, "Oasis", taken),
     ]
-
-
-def start(*options):
-    pipes = {"stdin": subprocess.PIPE, "stdout": subprocess.PIPE, "stderr": subprocess.PIPE}
-    return subprocess.Popen(command("bash", *options), text=True, **pipes)
-
-
-def send(worker, requests):
-    worker.stdin.write(requests)
-    worker.stdin.flush()
-
-
-def wait_for_file(path):
-    give_up_at = time.monotonic() + 20
-    while not os.path.exists(path):
-        assert time.monotonic() < give_up_at
-        time.sleep(0.01)
 
 
 def check_nothing_is_left(worker):
@@ -121,10 +85,10 @@ def draw_review(rng):
     return f"{printer} {leftover} exit {code}", outcome if delay < 2 and code == 0 else "review_delayed"
 
 
-def check_first_outcomes(reviews, timeout):
+def check_first_outcomes(desk, reviews, timeout):
     expected = {f"{review} #{n}": outcome for n, (review, outcome) in enumerate(reviews)}
-    worker = start("--reviews", str(len(reviews)), "--timeout", timeout)
-    send(worker, "".join(apply(id, f"Name {n}") for n, id in enumerate(expected)))
+    worker = start_with_bash(desk, "--reviews", str(len(reviews)), "--timeout", timeout)
+    send(worker, *(apply(id, f"Name {n}") for n, id in enumerate(expected)))
     while expected:
         notice = json.loads(worker.stdout.readline())
         outcome = notice["obstacles"][0] if notice["type"] == "waiting" else notice["type"]
@@ -141,36 +105,41 @@ def check_reviewers_that_run_out_of_time():
         "trap 'echo approved; exit 0' TERM; sleep 60 & wait",
         "trap 'sleep 0.1; touch cleaned; exit 0' TERM; echo approved; sleep 60 & wait",
     ]
-    check_first_outcomes([(review, "review_delayed") for review in reviews], "1.9s")
-    assert os.path.exists("cleaned")
+    desk = Desk()
+    check_first_outcomes(desk, [(review, "review_delayed") for review in reviews], "1.9s")
+    assert (desk.folder / "cleaned").exists()
 
 
 def check_leftovers_are_stopped_early(stop):
     """`stop` comes when the reviewer has exited, and what it started still has time left."""
-    folder = tempfile.mkdtemp(dir=".")
-    id = f"cd {folder}; (sleep 0.1; touch started; sleep 1.5; touch late) & echo approved"
-    worker = start()
+    desk = Desk()
+    id = "(sleep 0.1; touch started; sleep 1.5; touch late) & echo approved"
+    worker = start_with_bash(desk)
     send(worker, apply(id, "Noor"))
-    wait_for_file(f"{folder}/started")
+    wait_until((desk.folder / "started").exists)
     stop(worker, id)
     check_nothing_is_left(worker)
-    assert os.listdir(folder) == ["started"]
+    assert not (desk.folder / "late").exists()
 
 
 def check_output_held_by_another_process():
-    worker = start()
+    """The worker gives it 2 seconds, and then goes on without it."""
+    desk = Desk()
     review = "echo $$ > new; mv new pid; until [ -e held ]; do sleep 0.01; done; echo approved"
+    worker = start_with_bash(desk)
     send(worker, apply(review, "Noor"))
-    wait_for_file("pid")
+    wait_until((desk.folder / "pid").exists)
+    pid = int((desk.folder / "pid").read_text())
     began = time.monotonic()
-    with open("pid") as pid, open(f"/proc/{int(pid.read())}/fd/1", "w"), open("held", "w"):
-        assert '"awarded"' in worker.communicate(timeout=20)[0]
+    with open(f"/proc/{pid}/fd/1", "w"):
+        (desk.folder / "held").touch()
+        assert b'"awarded"' in worker.communicate(timeout=20)[0]
     assert time.monotonic() - began > 1.9
 
 
 def check_no_wait_without_leftovers():
     began = time.monotonic()
-    notices(command("sh", "--reviews", "1"), "".join(apply(f"echo approved #{n}", f"Name {n}") for n in range(30)))
+    review_in_turn([apply(f"echo approved #{n}", f"Name {n}") for n in range(30)])
     assert time.monotonic() - began < 20
 
 
@@ -182,10 +151,10 @@ check_endless_leftover()
 # The shorter time limit comes before the 2 seconds are up.
 rng = random.Random(1)
 for timeout in ["10m", "1.9s"] * 2:
-    check_first_outcomes([draw_review(rng) for _ in range(16)], timeout)
+    check_first_outcomes(Desk(), [draw_review(rng) for _ in range(16)], timeout)
 
 check_reviewers_that_run_out_of_time()
-check_leftovers_are_stopped_early(lambda worker, id: send(worker, json.dumps({"type": "withdraw", "id": id}) + "\n"))
+check_leftovers_are_stopped_early(lambda worker, id: send(worker, withdraw(id)))
 check_leftovers_are_stopped_early(lambda worker, _: worker.send_signal(signal.SIGTERM))
 check_leftovers_are_stopped_early(lambda worker, _: worker.send_signal(signal.SIGKILL))
 check_output_held_by_another_process()

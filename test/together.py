@@ -1,51 +1,16 @@
 #!/usr/bin/env python3
 """Checks which requests the built program takes as arriving together, from real files and pipes."""
-import json
 import os
 import random
 import subprocess
 import tempfile
 import threading
 
-with open("rules.json", "w") as file:
-    file.write("{}")
-with open("review", "w") as file:
-    file.write("#!/bin/sh\necho approved\n")
-os.chmod("review", 0o755)
-
-
-def command(desk, reviewer="./review"):
-    return [os.environ["PROGRAM"], "--desk", desk, "--rules", "rules.json", "--reviewer", reviewer]
-
-
-def new_desk():
-    return tempfile.mkdtemp(dir=".")
-
-
-def apply(id, name):
-    return {"type": "apply", "id": id, "names": [name]}
-
-
-def register(id, name):
-    return {"type": "register", "id": id, "name": name}
+from harness import Desk, add_name, apply, as_file, decode, encode, register, status, withdraw_name
 
 
 def swap(id, old, new):
-    return [
-        apply(id, old),
-        {"type": "withdraw_name", "id": id, "name": old},
-        {"type": "add_name", "id": id, "name": new},
-    ]
-
-
-def encode(requests, ending="\n"):
-    return ("\n".join(map(json.dumps, requests)) + ending).encode()
-
-
-def as_file(contents):
-    with open("requests", "wb") as file:
-        file.write(contents)
-    return open("requests", "rb")
+    return [apply(id, old), withdraw_name(id, old), add_name(id, new)]
 
 
 def as_writable_file(contents):
@@ -70,9 +35,7 @@ def as_closed_pipe(contents):
 
 def outcomes(desk, input):
     """Returns each id's last notice, as its type and its name. Nothing may be rejected."""
-    with input:
-        output = subprocess.run(command(desk), stdin=input, stdout=subprocess.PIPE, check=True).stdout
-    notices = [json.loads(line) for line in output.splitlines()]
+    notices = decode(desk.run(input))
     rejected = [notice for notice in notices if notice["type"] == "rejected"]
     assert not rejected, rejected[:3]
     return {notice["id"]: (notice["type"], notice.get("name")) for notice in notices}
@@ -80,23 +43,21 @@ def outcomes(desk, input):
 
 def check_many_swaps():
     requests = [request for n in range(5000) for request in swap(f"a{n}", f"Old {n}", f"New {n}")]
-    found = outcomes(new_desk(), as_file(encode(requests)))
+    found = outcomes(Desk(), as_file(encode(requests)))
     assert found == {f"a{n}": ("awarded", f"New {n}") for n in range(5000)}
 
 
 def check_long_register():
     companies = [register(f"L-{n}", f"Company {n}") for n in range(100_000)]
-    found = outcomes(new_desk(), as_file(encode([apply("a", "Company 99999"), *companies])))
+    found = outcomes(Desk(), as_file(encode([apply("a", "Company 99999"), *companies])))
     assert found["a"] == ("unsuccessful", None)
     assert found["L-99999"] == ("registered", "Company 99999")
 
 
 def check_drawn_input(rng, give, size):
     """Every story comes out differently if anyone is decided before its last request."""
-    desk = new_desk()
-    with as_file(encode([apply("early", "Early")])) as input:
-        stopped = subprocess.run(command(desk, "./missing"), stdin=input, capture_output=True)
-    assert stopped.returncode == 2
+    desk = Desk()
+    desk.run(as_file(encode([apply("early", "Early")])), reviewer="./missing", exit_code=2, stderr=subprocess.PIPE)
 
     stories = [[register("L", "Early")]]
     expected = {"early": ("unsuccessful", None), "L": ("registered", "Early")}
@@ -121,7 +82,7 @@ def check_drawn_input(rng, give, size):
 
 def check_notices_come(first, repeated):
     """The sender never closes the pipe, and goes on writing `repeated` until the award has come."""
-    worker = subprocess.Popen(command(new_desk()), stdin=subprocess.PIPE, stdout=subprocess.PIPE, bufsize=0)
+    worker = Desk().start(bufsize=0)
     is_over = threading.Event()
 
     def send():
@@ -153,5 +114,5 @@ for _ in range(3):
         check_drawn_input(rng, as_closed_pipe, size)
 
 check_notices_come(b'{"type":"withdraw",', b"")
-check_notices_come(b"", encode([{"type": "status", "id": "a"}] * 5000))
+check_notices_come(b"", encode([status("a")] * 5000))
 check_notices_come(b"", b" " * 200_000)
