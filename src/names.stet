@@ -157,6 +157,7 @@ fn Matcher.respell(self, text: Str) -> List<Char> {
 // Makes each gap between words one space, so that a space in a spelling matches however it's typed.
 fn Matcher.with_plain_gaps(self, chars: [Char], next_group: Int) -> List<Char> {
   var plain = List<Char>()
+  plain.reserve(chars.size)
   for char in chars {
     if is_in_word(char) or (char != ' ' and @is_literal(char, next_group)) {
       plain.push(char)

@@ -52,7 +52,8 @@ fn insert_by_size<T: Copy + Owned>(edit runs: List<List<T>>, run: [T]) {
   runs.insert(runs.partition_point(other => other.size >= run.size), copy run)
 }
 
-// The size of the longest run that the items begin with.
+// The size of the longest run that the items begin with. Neither they nor any run is empty, and
+// comparing the first item alone rules out most runs quickly.
 fn longest_at_start<T: Equal>(runs: [List<T>], items: [T]) -> Size? {
-  runs.first_where(run => items.first_items(run.size) == run)?.size
+  runs.first_where(run => run[0] == items[0] and items.first_items(run.size) == run)?.size
 }
